@@ -72,7 +72,8 @@ pub fn Planting.risk(self) -> Risk {
 pub fn Planting.has_safe_draw(self) -> Bool { @risk().ruinous == 0 and @pile.has(:nutrient) }
 
 pub fn Planting.draw(edit self, position: Size) {
-  require position < @pile.size and not @is_ruined()
+  require position < @pile.size
+  proved require not @is_ruined()
   spec card = old @pile[position]
   claim @drawn == old @drawn + [card]
   claim @packet == old @packet and @deck == old @deck

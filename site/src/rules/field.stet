@@ -1,0 +1,63 @@
+// A field through the years. Its claims cover the field's whole history, so no code, here or
+// anywhere else, can change its deck in a way that a crop didn't print.
+import ./crops { Crop }
+import ./planting { Packet, Planting }
+import ./soil { Soil, is_as_printed }
+
+// A year that's over: the crop as it ended, and the deck that it left behind.
+pub data Season { grown: Planting, soil: Soil }
+
+pub fn Season.crop(self) -> Crop { @grown.packet.crop }
+
+pub type Field {
+  pub readonly first_soil: Soil,
+  pub readonly seasons: List<Season>,
+  pub readonly planting: Planting?,
+}
+  claim every year in 0..@seasons.size {
+    earlier = if year == 0 { @first_soil } else { @seasons[year - 1].soil }
+    @seasons[year].soil == earlier.after_year_of(@seasons[year].crop())
+  }
+  claim if @planting is some(growing) {
+    is_as_printed(latest_soil(@first_soil, @seasons), growing.packet.crop, :sowing, growing.deck)
+  }
+  claim if @planting is some(growing) { not growing.is_ruined() }
+
+fn latest_soil(first_soil: Soil, seasons: [Season]) -> Soil { seasons.last()?.soil else first_soil }
+
+pub fn Field.new(first_soil: Soil) -> Field { Field { first_soil, seasons: [], planting: none } }
+
+// The deck as the last crop left it.
+pub fn Field.soil(self) -> Soil { latest_soil(@first_soil, @seasons) }
+
+// The deck at the start, and then after each year.
+pub fn Field.soils(self) -> List<Soil> { [@first_soil] + @seasons.map(season => season.soil) }
+
+pub fn Field.bushels(self) -> Int { @seasons.sum(season => season.grown.bushels()) }
+
+pub fn Field.sow(edit self, packet: Packet) {
+  require @planting is none
+
+  @planting = Planting(packet, @soil())
+}
+
+// Draws the card at this position in the pile, and clears the field if that ruins the crop.
+pub fn Field.draw(edit self, position: Size) {
+  var growing = @planting else panic("nothing is growing")
+  growing.draw(position)
+  if growing.is_ruined() { @clear(growing) } else { @planting = growing }
+}
+
+pub fn Field.harvest(edit self) {
+  // The harvest brings in just what was on offer.
+  claim if old @planting is some(growing) { @bushels() == old @bushels() + growing.bushels() }
+
+  growing = copy @planting else panic("nothing is growing")
+  @clear(growing)
+}
+
+fn Field.clear(edit self, grown: Planting) {
+  soil = @soil().after_year_of(grown.packet.crop)
+  @planting = none
+  @seasons.push(Season { grown, soil })
+}
