@@ -61,3 +61,10 @@ fn Field.clear(edit self, grown: Planting) {
   @planting = none
   @seasons.push(Season { grown, soil })
 }
+
+// Whether this is the `earlier` field with nothing changed but what has happened since.
+pub spec fn Field.continues(self, earlier: Field) -> Bool {
+  @first_soil == earlier.first_soil
+    and @seasons.size >= earlier.seasons.size
+    and every year in 0..earlier.seasons.size { @seasons[year] == earlier.seasons[year] }
+}

@@ -1,0 +1,50 @@
+const sow_in_order: List<Move> = [:place(0, 0), :place(1, 1), :place(2, 2), :place(3, 3), :sow]
+const harvest_all: List<Move> = [:harvest(0), :harvest(1), :harvest(2), :harvest(3)]
+
+test "nothing is sown until each field has a packet, and then each gets its own" {
+  var game = Game.replay(7, [:place(4, 0), :place(0, 1), :place(2, 2), :sow])
+  expect game.phase == :planning
+  game.play(:place(1, 3))
+  game.play(:sow)
+  packets = game.offer().packets
+  sown = game.fields.filter_map(field => field.planting?.packet)
+  expect sown == [packets[4], packets[0], packets[2], packets[1]]
+}
+
+test "a year can't end while a crop is growing" {
+  var game = Game.replay(7, sow_in_order + [:harvest(0), :harvest(1), :harvest(3), :end_year])
+  expect (game.year, game.phase) == (0, :growing)
+  game.play(:harvest(2))
+  expect game.phase == :gathered
+}
+
+test "the game is over after twelve years" {
+  var game = Game(7)
+  for year in 0..12 {
+    expect (game.year, game.phase) == (year, :planning)
+    for move in sow_in_order + harvest_all + [:end_year] { game.play(move) }
+  }
+
+  expect game.phase == :over and game.fields.all(field => field.seasons.size == 12)
+}
+
+test "the order in which fields are played doesn't change their cards" (farm: FarmNumber) {
+  one_way = Game.replay(farm, sow_in_order + [:draw(0), :draw(0), :draw(1)])
+  expect one_way == Game.replay(farm, sow_in_order + [:draw(1), :draw(0), :draw(0)])
+}
+
+test "a crop that's never harvested is ruined in the end" (farm: FarmNumber) {
+  game = Game.replay(farm, sow_in_order + List.filled(20, Move.draw(0)))
+  expect game.fields[0].seasons.map(season => season.grown.is_ruined()) == [true]
+}
+
+test "whatever the moves, each field has one crop a year" (farm: FarmNumber, moves: List<Move>) {
+  var game = Game.replay(farm, sow_in_order)
+  for move in moves {
+    game.play(move)
+    years_sown = if game.phase == :planning { game.year } else { game.year + 1 }
+    for field in game.fields {
+      expect field.seasons.size + (if field.planting is none { 0 } else { 1 }) == years_sown
+    }
+  }
+}
