@@ -1,0 +1,21 @@
+main {
+  display: flex;
+  flex-direction: column;
+  gap: 14px;
+  max-width: 1320px;
+  margin: 0 auto;
+  padding: 12px 24px 16px;
+  outline: none;
+}
+
+/* The phases of a year are its spring, summer and autumn. */
+[data-phase=planning] { --sky: #d6ebee; --far-hills: #b5d3ab; --near-hills: #9bc47c; --leaves: #74a855 }
+[data-phase=growing] { --sky: #aadaf2; --far-hills: #9cc79c; --near-hills: #b1cc76; --leaves: #4c8744 }
+[data-phase=gathered] { --sky: #fbdcae; --far-hills: #d9bf8c; --near-hills: #c4ad62; --leaves: #cf7433 }
+
+.fields { display: grid; grid-template-columns: repeat(4, 1fr); gap: 12px }
+
+@media (max-width: 900px) {
+  main { gap: 10px; padding: 10px }
+  .fields { grid-template-columns: 1fr 1fr; gap: 8px }
+}

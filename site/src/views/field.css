@@ -1,0 +1,22 @@
+.field {
+  --cards-across: 8;
+  position: relative;
+  display: flex;
+  flex-direction: column;
+  min-width: 0;
+  overflow: hidden;
+  border-radius: 14px;
+  background: var(--earth);
+  color: var(--cream);
+  box-shadow: 0 2px 8px #2e211530;
+}
+
+h2 { position: absolute; top: 8px; left: 12px; margin: 0; font-size: 1.15rem; color: var(--ink) }
+
+.underground { display: flex; flex: 1; flex-direction: column; gap: 10px; padding: 6px 12px 12px }
+
+@media (max-width: 560px) {
+  .field { --cards-across: 6 }
+  h2 { top: 4px; left: 8px; font-size: 0.95rem }
+  .underground { gap: 8px; padding: 4px 8px 10px }
+}

@@ -1,0 +1,16 @@
+// One field: the crop above the ground, and its deck below.
+import ../art/landscape { Landscape }
+import ../rules/calendar { FieldIndex }
+import ../session
+import ../words
+import ./cards { Spread }
+
+pub view FieldPanel(index: FieldIndex) {
+  live field = session.game.fields[index]
+
+  <section id="field-{index}" class="field" aria-label={words.field_names[index]}>
+    <h2>{words.field_names[index]}</h2>
+    <svg viewBox="0 0 300 150" aria-hidden="true"><Landscape index={index}/></svg>
+    <div class="underground"><Spread cards={@field.soil().cards}/></div>
+  </section>
+}
