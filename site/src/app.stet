@@ -1,6 +1,7 @@
 import ./rules/calendar { field_count }
 import ./session
 import ./views/field { FieldPanel }
+import ./views/packets { SeedTray }
 
 view Page() {
   <main data-phase={session.game.phase}>
@@ -8,5 +9,6 @@ view Page() {
     <div class="fields">
       for index in 0..field_count { <FieldPanel index={index}/> }
     </div>
+    if session.game.phase == :planning { <SeedTray/> }
   </main>
 }

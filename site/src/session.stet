@@ -1,4 +1,29 @@
-// The game that's being played.
-import ./rules/game { Game }
+// The game that's being played. It's saved as the farm's number and the moves so far, and is always
+// rebuilt by playing them, so even a save that's been edited gives a game that kept the rules.
+import json { Json }
+import storage
+import ./rules/calendar { FarmNumber, FieldIndex, PacketIndex }
+import ./rules/game { Game, Move }
 
-pub var game = Game(1)
+data Saved { farm: FarmNumber, moves: List<Move> = [] }
+Saved is Json
+
+var first_farm = random_farm()
+live saved = storage.slot("farm", Saved { farm: @first_farm }, on.outside_change: @held = none)
+
+// The packet that has been picked up, and is waiting for a field.
+pub var held: PacketIndex? = none
+
+pub live game = Game.replay(@saved.value.farm, @saved.value.moves)
+
+fn random_farm() -> FarmNumber { 1 + Random.below(calendar.max_farm_number) }
+
+pub fn play(move: Move) {
+  if not @game.allows(move) { return }
+  @held = none
+  @saved.change(saved => saved.moves.push(move))
+}
+
+pub fn toggle_held(packet: PacketIndex) {
+  @held = if @held == packet { none } else { packet }
+}

@@ -1,5 +1,5 @@
 // What the page calls things.
-import ./rules/crops { Card, Crop }
+import ./rules/crops { Card, Crop, Role, Stage }
 import ./rules/soil { card_kinds, copies }
 
 pub const field_names: List<Text> = ["Home Field", "Oak Field", "Mill Field", "Chapel Field"]
@@ -14,7 +14,7 @@ pub table crop_name(crop: Crop) -> Str {
 }
 
 // The singular and the plural.
-pub table nouns(card: Card) -> (Str, Str) {
+table nouns(card: Card) -> (Str, Str) {
   :nutrient        => ("nutrient", "nutrients")
   :weed            => ("weed", "weeds")
   :pest(:wheat)    => ("mouse", "mice")
@@ -25,14 +25,44 @@ pub table nouns(card: Card) -> (Str, Str) {
   :pest(:clover)   => ("rabbit", "rabbits")
 }
 
-pub fn counted(count: Int, card: Card) -> Text {
-  (one, many) = nouns(card)
-  count.with_noun(one, many)
+pub fn singular(card: Card) -> Text { nouns(card).0 }
+
+pub fn plural(card: Card) -> Text { nouns(card).1 }
+
+fn noun(card: Card, count: Int) -> Text {
+  if count == 1 { singular(card) } else { plural(card) }
 }
+
+pub fn counted(count: Int, card: Card) -> Text { "{count} {noun(card, count)}" }
 
 // Gives text such as "9 nutrients, 2 weeds, 1 mouse".
 pub fn makeup(cards: [Card]) -> Text {
   if cards.is_empty() { return "no cards" }
   kinds = card_kinds.filter(kind => cards.has(kind))
   kinds.map(kind => counted(copies(cards, kind), kind)).join(", ")
+}
+
+pub fn signed(amount: Int) -> Text {
+  if amount < 0 { "−{-amount}" } else if amount > 0 { "+{amount}" } else { "0" }
+}
+
+// The changes that a crop's packet lists for one stage, such as "−2 nutrients".
+pub fn printed_lines(crop: Crop, stage: Stage) -> List<Text> {
+  Role.all.filter_map(role => {
+    amount = crop.printed(stage, role)
+    if amount == 0 {
+      none
+    } else {
+      some("{signed(amount)} {role_noun(crop, role, amount.abs())}")
+    }
+  })
+}
+
+fn role_noun(crop: Crop, role: Role, count: Int) -> Text {
+  match role {
+    :nutrient => noun(:nutrient, count)
+    :weed => noun(:weed, count)
+    :own_pest => noun(:pest(crop), count)
+    :other_pest => "of each other pest"
+  }
 }

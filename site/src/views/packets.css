@@ -1,0 +1,60 @@
+.tray { display: grid; grid-template-columns: repeat(5, minmax(196px, 216px)); justify-content: safe center; gap: 14px; padding-top: 6px }
+
+.packet {
+  position: relative;
+  display: flex;
+  flex-direction: column;
+  align-items: stretch;
+  justify-content: start;
+  gap: 0;
+  padding: 0 0 4px;
+  border-radius: 6px 6px 12px 12px;
+  background: #fffaf0;
+  color: var(--ink);
+  font-size: 0.82rem;
+  line-height: 1.35;
+  text-align: start;
+  user-select: none;
+  box-shadow: 0 1px 2px #2e211540, 0 4px 10px #2e211520;
+  transition: translate 0.15s, box-shadow 0.15s;
+}
+
+.packet:hover { translate: 0 -3px }
+.packet[aria-pressed=true] { translate: 0 -8px; box-shadow: 0 0 0 3px var(--foreground), 0 10px 18px #2e211550 }
+
+.flap {
+  display: flex;
+  align-items: center;
+  gap: 10px;
+  padding: 8px 12px;
+  border-top: 6px solid #00000018;
+  border-radius: 6px 6px 0 0;
+  background: var(--tone);
+}
+
+.portrait { flex: none; width: 54px; height: 54px; border-radius: 50%; background: var(--cream) }
+.title { display: grid }
+.title strong { font: bold 1.3rem/1.1 var(--font-heading) }
+.title small { color: inherit; font-weight: 600 }
+
+small { color: #6f5d46; font-size: 0.75rem }
+
+.worths { display: flex; align-items: center; gap: 10px; padding: 7px 12px }
+.worth { display: flex; align-items: center; gap: 5px; font-size: 1.05rem; font-weight: 700 }
+.worth :global(.face) { width: 21px; height: 28px }
+
+.printed { display: flex; margin: 0 12px; padding: 5px 0; border-top: 1px dashed #d5c5a3; white-space: nowrap }
+.printed small { flex: none; width: 2.5rem; padding-top: 1px }
+.printed :global(.face) { width: 17px; height: 22px; margin: -2px 0 -2px 6px }
+.change { display: block }
+
+/* Where the packets don't all fit, they scroll sideways, and stay in reach below the fields. */
+@media (max-width: 1100px) {
+  .tray { gap: 8px; padding: 14px 4px 8px; overflow-x: auto }
+}
+
+@media (max-width: 900px) and (min-height: 600px) {
+  .tray { position: sticky; bottom: 0; margin: 0 -10px -10px; padding-inline: 10px; background: var(--paper) }
+  .flap { padding-block: 3px }
+  .portrait { width: 38px; height: 38px }
+}
