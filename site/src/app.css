@@ -15,6 +15,9 @@ main {
 
 .fields { display: grid; grid-template-columns: repeat(4, 1fr); gap: 12px }
 
+/* This leaves room for a third row of cards, so that planting seldom moves the packets. */
+[data-phase=planning] .fields { min-height: 412px }
+
 @media (max-width: 900px) {
   main { gap: 10px; padding: 10px }
   .fields { grid-template-columns: 1fr 1fr; gap: 8px }

@@ -15,3 +15,33 @@
 }
 
 .makeup { margin: 6px 0 0; font-size: 0.8rem; line-height: 1.3; color: var(--straw) }
+
+h3 { margin: 0 0 6px; font: 600 0.68rem/1.3 var(--font-sans); letter-spacing: 0.06em; text-transform: uppercase; color: var(--straw) }
+
+.added, .removed { position: relative }
+
+.added::after {
+  content: "+";
+  position: absolute;
+  top: -4px;
+  right: -3px;
+  width: 14px;
+  border-radius: 50%;
+  background: #fff;
+  color: var(--ink);
+  font: bold 13px/14px var(--font-sans);
+  text-align: center;
+  box-shadow: 0 1px 2px #0008;
+}
+
+.added { animation: arrive 0.4s ease-out }
+.removed .face { opacity: 0.3; transition: opacity 0.4s }
+
+.removed::after {
+  content: "";
+  position: absolute;
+  inset: 2px;
+  background: linear-gradient(to top left, transparent 46%, var(--cream) 48% 52%, transparent 54%);
+}
+
+@keyframes arrive { from { opacity: 0; translate: 0 -16px } }

@@ -3,7 +3,7 @@ import ../art/landscape { Landscape }
 import ../rules/calendar { FieldIndex }
 import ../session
 import ../words
-import ./cards { Spread }
+import ./planning { PlanningField }
 
 pub view FieldPanel(index: FieldIndex) {
   live field = session.game.fields[index]
@@ -11,6 +11,8 @@ pub view FieldPanel(index: FieldIndex) {
   <section id="field-{index}" class="field" aria-label={words.field_names[index]}>
     <h2>{words.field_names[index]}</h2>
     <svg viewBox="0 0 300 150" aria-hidden="true"><Landscape index={index}/></svg>
-    <div class="underground"><Spread cards={@field.soil().cards}/></div>
+    <div class="underground">
+      if session.game.phase == :planning { <PlanningField index={index} field={@field}/> }
+    </div>
   </section>
 }

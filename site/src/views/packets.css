@@ -22,6 +22,20 @@
 .packet:hover { translate: 0 -3px }
 .packet[aria-pressed=true] { translate: 0 -8px; box-shadow: 0 0 0 3px var(--foreground), 0 10px 18px #2e211550 }
 
+.placed:not([aria-pressed=true]) > :not(.tag) { opacity: 0.55 }
+
+.tag {
+  position: absolute;
+  top: -9px;
+  right: 8px;
+  padding: 2px 9px;
+  border-radius: 10px;
+  background: var(--earth);
+  color: var(--cream);
+  font-size: 0.75rem;
+  font-weight: 600;
+}
+
 .flap {
   display: flex;
   align-items: center;

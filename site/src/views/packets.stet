@@ -16,9 +16,12 @@ pub view SeedTray() {
 }
 
 view SeedPacket(index: PacketIndex, packet: Packet) {
+  live field = session.game.plan.field_of(index)
+
   <button
     id="packet-{index}"
     class="plain packet"
+    class.placed={@field is not none}
     data-tone={packet.crop}
     aria-pressed={session.held == index}
     on.click={session.toggle_held(index)}
@@ -53,5 +56,6 @@ view SeedPacket(index: PacketIndex, packet: Packet) {
         if stage == :sowing { <CardFace card={:pest(packet.crop)}/> }
       </span>
     }
+    if @field is some(field) { <span class="tag">"In {words.field_names[field]}"</span> }
   </button>
 }

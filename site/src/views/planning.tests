@@ -1,0 +1,46 @@
+import test_tabs { css }
+import ../helpers { open_farm, plant }
+
+with test_tabs
+
+test "a held packet shows how many of its pests each field would have" {
+  tab = open_farm()
+  tab.click(css("#packet-3"))
+  expect tab.is_visible("Now choose a field for the potatoes.")
+  expect tab.texts(css(".slot small")) == ["2 beetles", "2 beetles", "2 beetles", "4 beetles"]
+}
+
+test "planting shows the deck that the crop will leave, and taking it back undoes that" {
+  tab = open_farm()
+  plant(tab, 0, 3)
+  expect tab.texts(css("#field-3 .makeup")) == ["5 nutrients, 4 weeds, 2 mice, 1 beetle"]
+  expect (tab.count(css(".added")), tab.count(css(".removed"))) == (3, 4)
+  expect tab.texts(css(".tag")) == ["In Chapel Field"]
+  tab.click(css("#field-3 .slot"))
+  expect tab.texts(css("#field-3 .makeup")) == ["7 nutrients, 3 weeds, 1 moth, 2 beetles"]
+  expect tab.count(css(".tag")) == 0
+}
+
+test "a packet that's planted again moves, and trades places with what's there" {
+  tab = open_farm()
+  plant(tab, 0, 0)
+  plant(tab, 0, 1)
+  plant(tab, 4, 2)
+  plant(tab, 4, 1)
+  expect tab.texts(css(".slot strong")) == ["Bare soil", "Clover", "Wheat", "Bare soil"]
+}
+
+test "choosing a field before a packet says what to do" {
+  tab = open_farm()
+  tab.click(css("#field-0 .slot"))
+  expect tab.is_visible("Pick a seed packet first, and then its field.")
+}
+
+test "sowing waits for all four fields, and a half-made plan outlasts a reload" {
+  tab = open_farm()
+  for index in 0..3 { plant(tab, index, index) }
+  tab.reload()
+  expect tab.is_disabled("Sow the fields") and tab.is_visible("One more field needs a packet.")
+  plant(tab, 4, 3)
+  expect tab.is_enabled("Sow the fields")
+}

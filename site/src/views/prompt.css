@@ -1,0 +1,16 @@
+.prompt { display: flex; align-items: center; gap: 12px 24px }
+
+p[role=status] { display: grid; flex: 1; margin: 0 }
+strong { font: bold 1.3rem/1.25 var(--font-heading) }
+.advice { color: var(--muted-foreground); line-height: 1.3 }
+
+button { min-width: 11.5rem; min-height: 44px; font-size: 1rem }
+
+@media (max-width: 560px) {
+  .prompt { gap: 8px }
+  strong { font-size: 1.1rem }
+
+  /* The fields would jump as the advice changed, if it didn't keep room for three lines. */
+  .advice { min-height: 3lh; font-size: 0.82rem }
+  button { width: 7rem; min-width: 0; font-size: 0.9rem; line-height: 1.15; white-space: normal }
+}
