@@ -18,6 +18,9 @@ pub var held: PacketIndex? = none
 pub live game = Game.replay(@saved.value.farm, @saved.value.moves)
 pub live held_packet = @held.map(index => @game.offer().packets[index])
 
+pub live can_advance =
+  @game.allows(:sow) or @game.allows(:end_year) or not @game.safe_draws().is_empty()
+
 fn random_farm() -> FarmNumber { 1 + Random.below(calendar.max_farm_number) }
 
 pub fn play(move: Move) {
@@ -38,5 +41,25 @@ pub fn choose_field(field: FieldIndex) {
     play(:take_back(field))
   } else {
     toasts.show("Pick a seed packet first, and then its field.")
+  }
+}
+
+// Takes the main step of the season.
+pub fn advance() {
+  match @game.phase {
+    :planning => play(:sow)
+    :growing => draw_safe_cards()
+    :gathered => play(:end_year)
+    :over => {}
+  }
+}
+
+// Draws in every field until there's a risk to weigh, slowly enough to watch.
+action draw_safe_cards() {
+  skip if running
+
+  while not @game.safe_draws().is_empty() {
+    for move in @game.safe_draws() { play(move) }
+    await sleep(280ms)
   }
 }

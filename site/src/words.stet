@@ -1,5 +1,6 @@
 // What the page calls things.
 import ./rules/crops { Card, Crop, Role, Stage }
+import ./rules/planting { Risk }
 import ./rules/soil { card_kinds, copies }
 
 pub const field_names: List<Text> = ["Home Field", "Oak Field", "Mill Field", "Chapel Field"]
@@ -66,3 +67,15 @@ fn role_noun(crop: Crop, role: Role, count: Int) -> Text {
     :other_pest => "of each other pest"
   }
 }
+
+pub fn bushels(count: Int) -> Text { count.with_noun("bushel", "bushels") }
+
+// A percentage that had to be rounded says so.
+pub fn percent(risk: Risk) -> Text {
+  nearest = (200 * risk.ruinous + risk.remaining) / (2 * risk.remaining)
+  if nearest * risk.remaining == 100 * risk.ruinous { "{nearest}%" } else { "≈ {nearest}%" }
+}
+
+expect percent(Risk { ruinous: 1, remaining: 4 }) == "25%"
+expect percent(Risk { ruinous: 1, remaining: 3 }) == "≈ 33%"
+expect percent(Risk { ruinous: 2, remaining: 3 }) == "≈ 67%"

@@ -54,6 +54,16 @@ pub fn Game.bushels_in(self, year: Year) -> Int {
   @fields.sum(field => field.seasons.get(year)?.grown.bushels() else 0)
 }
 
+// A draw for each field in which there's still something to gain and no risk of ruin.
+pub fn Game.safe_draws(self) -> List<Move> {
+  var draws = List<Move>()
+  for index, field in @fields {
+    if field.planting?.has_safe_draw() == true { draws.push(:draw(index)) }
+  }
+
+  draws
+}
+
 pub fn Game.allows(self, move: Move) -> Bool {
   match move {
     :place(_, _) | :take_back(_) => @phase == :planning

@@ -10,11 +10,13 @@ pub view CardFace(card: Card) {
   </svg>
 }
 
-// A deck, sorted by kind.
-pub view Spread(title: Str, cards: [Card]) {
+// A deck, sorted by kind, with a red ring round each card that's `alarming`.
+pub view Spread(title: Str, cards: [Card], alarming: [Card] = []) {
   <Deck title={title} cards={cards}>
     for kind in card_kinds key kind {
-      for i in 0..copies(cards, kind) key i { <span><CardFace card={kind}/></span> }
+      for i in 0..copies(cards, kind) key i {
+        <span class.alarming={alarming.has(kind)}><CardFace card={kind}/></span>
+      }
     }
   </Deck>
 }

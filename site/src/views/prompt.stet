@@ -1,16 +1,38 @@
 // Says what to do now, and has the button that moves the year on.
+import ../rules/calendar { year_count }
 import ../session
+import ../words
+
+data Step { season: Text, advice: Text, button: Text }
+
+live step = match session.game.phase {
+  :planning => Step { season: "Spring", advice: planning_advice(), button: "Sow the fields" }
+  :growing => Step { season: "Summer", advice: growing_advice(), button: "Draw while it's safe" }
+  :gathered | :over => Step {
+    season: "Autumn",
+    advice: "This year brought in {words.bushels(session.game.bushels_in(session.game.year))}. Each crop has left its mark on its deck.",
+    button: if session.game.year + 1 < year_count { "Next year" } else { "See the results" },
+  }
+}
 
 pub view Prompt() {
   <div class="prompt">
     <p role="status">
-      <strong>"Spring, year {session.game.year + 1}"</strong>
-      <span class="advice">{planning_advice()}</span>
+      <strong>"{@step.season}, year {session.game.year + 1}"</strong>
+      <span class="advice">{@step.advice}</span>
     </p>
-    <button class="primary" disabled={not session.game.allows(:sow)} on.click={session.play(:sow)}>
-      "Sow the fields"
+    <button class="primary" disabled={not session.can_advance} on.click={session.advance()}>
+      {@step.button}
     </button>
   </div>
+}
+
+fn growing_advice() -> Text {
+  if session.can_advance {
+    "Draw nutrients to grow each crop. Drawing a second of its own pest ruins it."
+  } else {
+    "Harvest what you have, or push your luck with another card."
+  }
 }
 
 fn planning_advice() -> Text {

@@ -1,0 +1,85 @@
+// A field in summer, when cards are drawn from it, and in autumn, when its crop is in or lost.
+import ../rules/calendar { FieldIndex }
+import ../rules/crops { Card }
+import ../rules/field { Season }
+import ../rules/planting { Packet, Planting, Risk }
+import ../session
+import ../words
+import ./cards { CardFace, Changes, Spread }
+
+pub view GrowingField(index: FieldIndex, planting: Planting) {
+  live name = words.field_names[index]
+
+  <div class="controls">
+    <RiskMeter risk={planting.risk()}/>
+    <p class="hint">{hint(planting)}</p>
+    <div class="choices">
+      <button class="draw" aria-label="Draw from {@name}" on.click={session.play(:draw(index))}>
+        "Draw"
+      </button>
+      <button
+        class="harvest"
+        aria-label="Harvest {planting.bushels()} from {@name}"
+        on.click={session.play(:harvest(index))}
+      >
+        "Harvest {planting.bushels()}"
+      </button>
+    </div>
+  </div>
+  <Drawn planting={planting}/>
+  <Spread
+    title="Left to draw"
+    cards={planting.pile}
+    alarming={planting.pile.filter(card => planting.would_ruin(card))}
+  />
+}
+
+pub view ClearedField(season: Season) {
+  <div class="controls outcome" class.ruined={season.grown.is_ruined()}>
+    if season.grown.is_ruined() {
+      <strong>"Ruined"</strong>
+      <span>"The {words.plural(:pest(season.crop()))} got the {season.crop().name}."</span>
+    } else {
+      <strong>{words.bushels(season.grown.bushels())}</strong>
+      <span>"of {season.crop().name} harvested"</span>
+    }
+  </div>
+  <Drawn planting={season.grown}/>
+  <Changes title="Deck now" earlier={season.grown.deck} later={season.soil}/>
+}
+
+fn hint(planting: Planting) -> Text {
+  pest = words.singular(:pest(planting.packet.crop))
+  if not planting.pile.has(:nutrient) { return "No nutrients are left to draw." }
+  if planting.bites() == 0 { "It can survive one {pest}." } else { "One more {pest} ruins it." }
+}
+
+// The meter has a notch for each card that's left.
+view RiskMeter(risk: Risk) {
+  <div class="risk" class.at-risk={risk.ruinous > 0}>
+    <p>
+      <strong>"Risk {risk.ruinous} in {risk.remaining}"</strong> " "
+      <span>{words.percent(risk)}</span>
+    </p>
+    <div class="notches">
+      for i in 0..risk.remaining key i { <i class.ruinous={i < risk.ruinous}></i> }
+    </div>
+  </div>
+}
+
+view Drawn(planting: Planting) {
+  <ol class="drawn" aria-label="Cards drawn">
+    for i, card in planting.drawn key i {
+      <li data-role={planting.packet.crop.role_of(card)}>
+        <CardFace card={card}/>
+        <span class="sr-only">"{words.singular(card)}: "</span>
+        <small>{effect(planting.packet, card)}</small>
+      </li>
+    }
+    if planting.drawn.is_empty() { <li class="nothing">"No cards drawn"</li> }
+  </ol>
+}
+
+fn effect(packet: Packet, card: Card) -> Text {
+  if card == :pest(packet.crop) { "bite" } else { words.signed(packet.worth(card)) }
+}
