@@ -13,10 +13,13 @@
 
 h2 { position: absolute; top: 8px; left: 12px; margin: 0; font-size: 1.15rem; color: var(--ink) }
 
+.crop { position: absolute; top: 35px; left: 10px; margin: 0; padding: 0 7px; border-radius: 9px; background: var(--tone); color: var(--ink); font-size: 0.75rem }
+
 .underground { display: flex; flex: 1; flex-direction: column; gap: 10px; padding: 6px 12px 12px }
 
 @media (max-width: 560px) {
   .field { --cards-across: 6 }
   h2 { top: 4px; left: 8px; font-size: 0.95rem }
+  .crop { top: 25px; left: 4px; padding: 0 4px; font-size: 0.65rem }
   .underground { gap: 8px; padding: 4px 8px 10px }
 }
