@@ -79,5 +79,6 @@ test "the next year starts with the decks that the crops left, and warns of a re
     "6 nutrients, 1 weed, 4 beetles",
   ]
   tab.click(css("#packet-0"))
-  expect tab.has_text(css("#field-0 .slot"), "Repeat! 5 mice") and tab.count(css(".repeat")) == 1
+  expect tab.has_text(css("#field-0 .slot"), "Repeat! Faces 5 mice")
+    and tab.count(css(".repeat")) == 1
 }

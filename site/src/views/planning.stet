@@ -2,6 +2,7 @@
 import icons { Icon }
 import ../rules/calendar { FieldIndex }
 import ../rules/field { Field }
+import ../rules/odds
 import ../rules/planting { Packet, Planting }
 import ../session
 import ../words
@@ -11,7 +12,7 @@ pub view PlanningField(index: FieldIndex, field: Field) {
   <Slot index={index} field={field}/>
   if session.game.planned_for(index) is some(packet) {
     <Changes
-      title="Deck after this crop"
+      title="Deck after {packet.crop.name}"
       earlier={field.soil()}
       later={field.soil().after_year_of(packet.crop)}
     />
@@ -58,9 +59,10 @@ fn slot_title(held: Packet?, planned: Packet?) -> Text {
 
 view Prospects(field: Field, packet: Packet) {
   live planting = Planting(packet, field.soil())
+  live pests = words.counted(@planting.deck.count(:pest(packet.crop)), :pest(packet.crop))
 
   <small>
     if field.seasons.last()?.crop() == packet.crop { <b class="repeat">"Repeat!"</b> " " }
-    {words.counted(@planting.deck.count(:pest(packet.crop)), :pest(packet.crop))}
+    "Faces {@pests}, averages {odds.expected_bushels(@planting).to_fixed(1)} bushels"
   </small>
 }

@@ -3,11 +3,16 @@ import ../helpers { open_farm, plant }
 
 with test_tabs
 
-test "a held packet shows how many of its pests each field would have" {
+test "a held packet shows how many of its pests each field would have, and its likely yield" {
   tab = open_farm()
   tab.click(css("#packet-3"))
   expect tab.is_visible("Now choose a field for the potatoes.")
-  expect tab.texts(css(".slot small")) == ["2 beetles", "2 beetles", "2 beetles", "4 beetles"]
+  expect tab.texts(css(".slot small")) == [
+    "Faces 2 beetles, averages 11.2 bushels",
+    "Faces 2 beetles, averages 8.8 bushels",
+    "Faces 2 beetles, averages 7.8 bushels",
+    "Faces 4 beetles, averages 4.9 bushels",
+  ]
 }
 
 test "planting shows the deck that the crop will leave, and taking it back undoes that" {
