@@ -5,15 +5,20 @@ import ./views/field { FieldPanel }
 import ./views/masthead { Masthead }
 import ./views/packets { SeedTray }
 import ./views/prompt { Prompt }
+import ./views/results { Results }
 
 view Page() {
   <main data-phase={session.game.phase}>
     <Masthead/>
-    <Prompt/>
-    <div class="fields">
-      for index in 0..field_count { <FieldPanel index={index}/> }
-    </div>
-    if session.game.phase == :planning { <SeedTray/> }
+    if session.game.phase == :over {
+      <Results game={session.game}/>
+    } else {
+      <Prompt/>
+      <div class="fields">
+        for index in 0..field_count { <FieldPanel index={index}/> }
+      </div>
+      if session.game.phase == :planning { <SeedTray/> }
+    }
     <toasts.ToastList/>
   </main>
 }

@@ -1,10 +1,13 @@
+import json
 import test_tabs { BrowserTab, css, open_tab, wait }
+import ./rules/game { Game, Move }
+import ./rules/neighbors { Neighbor }
 
 // In its first year, farm 10 offers wheat, pumpkins (which are favored), cabbages, potatoes and
 // clover.
-pub fn open_farm(farm: Int = 10) -> BrowserTab {
+pub fn open_farm(farm: Int = 10, moves: List<Move> = []) -> BrowserTab {
   tab = open_tab("/")
-  tab.store(:local, "farm", "\{\"farm\":{farm}}")
+  tab.store(:local, "farm", json.fill(`{"farm": ?, "moves": ?}`, farm, moves))
   tab
 }
 
@@ -30,4 +33,17 @@ pub fn draw_safe_cards(tab: BrowserTab) {
 
 pub fn harvest_all(tab: BrowserTab) {
   for field in 0..4 { tab.click(css("#field-{field} .harvest")) }
+}
+
+// Opens farm 10 as this neighbor would have left it after some years.
+pub fn open_as(neighbor: Neighbor, years: Int = 12) -> BrowserTab {
+  var game = Game(10), moves = List<Move>()
+  while game.year < years and game.phase != :over {
+    for move in neighbor.next_moves(game) {
+      game.play(move)
+      moves.push(move)
+    }
+  }
+
+  open_farm(moves: moves)
 }

@@ -1,4 +1,5 @@
 // A whole game: twelve years of planning, sowing and drawing in four fields.
+import json { Json }
 import ./calendar { FarmNumber, FieldIndex, Offer, PacketIndex, Year, field_count, year_count }
 import ./field { Field }
 import ./plan { Plan }
@@ -12,6 +13,8 @@ pub type Move =
   | draw(FieldIndex)
   | harvest(FieldIndex)
   | end_year
+
+pub Move is Json
 
 // A year is `gathered` once all four fields have been harvested or ruined.
 pub type Phase = planning | growing | gathered | over
@@ -49,6 +52,8 @@ pub fn Game.planned_for(self, index: FieldIndex) -> Packet? {
 }
 
 pub fn Game.bushels(self) -> Int { @fields.sum(field => field.bushels()) }
+
+pub fn Game.nutrients(self) -> Int { @fields.sum(field => field.soil().count(:nutrient)) }
 
 pub fn Game.bushels_in(self, year: Year) -> Int {
   @fields.sum(field => field.seasons.get(year)?.grown.bushels() else 0)

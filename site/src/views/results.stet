@@ -1,0 +1,73 @@
+// The end of the game: how the player did, beside three neighbors on the same farm.
+import ../rules/game { Game }
+import ../rules/neighbors { Neighbor }
+import ../words
+
+data Standing { key name: Text, habit: Text, game: Game, is_player: Bool = false }
+
+table introduce(neighbor: Neighbor) -> (Str, Str) {
+  :hal   => ("Hasty Hal", "never thought of next year")
+  :tilly => ("Timid Tilly", "fed the soil, took no risks")
+  :mabel => ("Old Mabel", "fed the soil, played the odds")
+}
+
+table verdict(neighbors_ahead: Int) -> Str {
+  0    => "The best farm in the valley"
+  1    => "Second in the valley"
+  2    => "Third in the valley"
+  else => "Twelve lean years"
+}
+
+pub view Results(game: Game) {
+  live standings = rank(game)
+  live ahead = @standings.count(standing => standing.game.bushels() > game.bushels())
+
+  <section class="results" aria-label="Results">
+    <div class="verdict" tabindex="-1" autofocus>
+      <p class="place">{verdict(@ahead)}</p>
+      <h2>{words.bushels(game.bushels())}</h2>
+      <p class="summary">{summary(game)}</p>
+    </div>
+    <div>
+      <h3>"Your neighbors had the same soil and the same seed"</h3>
+      <ol class="standings">
+        for standing in @standings {
+          <StandingRow standing={standing} most={@standings[0].game.bushels()}/>
+        }
+      </ol>
+    </div>
+  </section>
+}
+
+view StandingRow(standing: Standing, most: Int) {
+  <li class.player={standing.is_player}>
+    <span>
+      <strong>{standing.name}</strong> " "
+      <small>
+        "{standing.habit} and left {words.counted(standing.game.nutrients(), :nutrient)}"
+      </small>
+    </span>
+    <b>{standing.game.bushels()}</b>
+    <i style.width="{100 * standing.game.bushels() / max(most, 1)}%"></i>
+  </li>
+}
+
+// The sort is stable, so the player wins a tie.
+fn rank(game: Game) -> List<Standing> {
+  var standings = List<Standing>()
+  standings.push(Standing { name: "You", habit: "went your own way", game, is_player: true })
+  for neighbor in Neighbor.all {
+    (name, habit) = introduce(neighbor)
+    standings.push(Standing { name, habit, game: neighbor.play(game.farm) })
+  }
+
+  standings.sorted_by(standing => -standing.game.bushels())
+}
+
+fn summary(game: Game) -> Text {
+  seasons = game.fields.flat_map(field => field.seasons)
+  lost = seasons.count(season => season.grown.is_ruined())
+  soil =
+    "You found {Game(game.farm).nutrients()} nutrients in the soil, and left {game.nutrients()}."
+  "Pests ruined {lost} of your {seasons.size} crops. {soil}"
+}
