@@ -1,6 +1,8 @@
 import widgets/toasts
+import widgets/tooltips
 import ./rules/calendar { field_count }
 import ./session
+import ./views/almanac { Almanac }
 import ./views/field { FieldPanel }
 import ./views/masthead { Masthead }
 import ./views/packets { SeedTray }
@@ -12,6 +14,7 @@ view Page() {
     <Masthead/>
     if session.game.phase == :over {
       <Results game={session.game}/>
+      <Almanac fields={session.game.fields}/>
     } else {
       <Prompt/>
       <div class="fields">
@@ -20,5 +23,6 @@ view Page() {
       if session.game.phase == :planning { <SeedTray/> }
     }
     <toasts.ToastList/>
+    <tooltips.Tooltips/>
   </main>
 }

@@ -47,3 +47,13 @@ pub fn open_as(neighbor: Neighbor, years: Int = 12) -> BrowserTab {
 
   open_farm(moves: moves)
 }
+
+// Plays farm 10's first year, for 6 bushels of wheat, ruined pumpkins, 16 of cabbages and 2 of
+// potatoes.
+pub fn play_first_year(tab: BrowserTab) {
+  sow_in_order(tab)
+  draw_safe_cards(tab)
+  draw(tab, 1, 1)
+  draw(tab, 2, 2)
+  for field in [0, 2, 3] { tab.click(css("#field-{field} .harvest")) }
+}
