@@ -23,7 +23,11 @@ pub data Offer { packets: List<Packet>, favored: Crop }
 
 pub fn offer_for(farm: FarmNumber, year: Year) -> Offer {
   var rng = random.stream(farm, year)
-  crops = rng.sample(seed_sack, packet_count).sorted_by(crop => Int(crop))
+  var crops = rng.sample(seed_sack, packet_count)
+
+  // A few years with no clover would wear out even a well-run farm.
+  if not crops.has(:clover) { crops[0] = :clover }
+  crops.sort_by(crop => Int(crop))
   favored = crops[rng.below(packet_count)]
   Offer { packets: crops.map(crop => Packet { crop, is_favored: crop == favored }), favored }
 }
@@ -38,9 +42,13 @@ pub fn next_position(farm: FarmNumber, year: Year, field: FieldIndex, pile_size:
   rng.below(pile_size)
 }
 
-test "each year offers five packets, and favors one of their crops" (farm: FarmNumber, year: Year) {
+test "each year offers five packets, with clover, and favors a crop" (
+  farm: FarmNumber,
+  year: Year,
+) {
   offer = offer_for(farm, year)
   expect offer.packets.size == 5 and offer.packets.any(packet => packet.is_favored)
+  expect offer.packets.any(packet => packet.crop == :clover)
   expect offer.packets.all(packet => packet.is_favored == (packet.crop == offer.favored))
 }
 
