@@ -1,12 +1,41 @@
 // The record of the years so far.
+import widgets/tabs
 import ../rules/field { Field }
 import ../rules/soil { card_kinds }
 import ../words
 import ./cards { CardFace }
 import ./chart { FieldChart, Scale }
+import ./ledger { Ledger }
+
+table Leaf | title: Str {
+  charts   | "Charts"
+  ledger   | "Ledger"
+}
 
 pub view Almanac(fields: List<Field>) {
-  <section aria-label="Almanac"><Charts fields={fields}/></section>
+  var leaf = Leaf.charts
+
+  if fields.all(field => field.seasons.is_empty()) {
+    <p class="empty">"Your yields and soils will be charted here after the first harvest."</p>
+  } else {
+    <div>
+      <tabs.Tabs
+        id="almanac"
+        aria-label="Records"
+        items={Leaf.all}
+        selected={@leaf}
+        on.select={@leaf = value}
+      >
+        view label(tab) { {tab.title} }
+      </tabs.Tabs>
+      <tabs.Panel id="almanac">
+        match @leaf {
+          :charts => <Charts fields={fields}/>
+          :ledger => <Ledger farm_fields={fields}/>
+        }
+      </tabs.Panel>
+    </div>
+  }
 }
 
 view Charts(fields: List<Field>) {

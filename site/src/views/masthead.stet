@@ -1,6 +1,7 @@
 // The top of the page: the years so far, and the bushels in the barn.
 import ../rules/calendar { year_count }
 import ../session
+import ./toolbar { Toolbar }
 
 pub view Masthead() {
   <header>
@@ -10,6 +11,7 @@ pub view Masthead() {
     </hgroup>
     <Years/>
     <p class="barn"><strong>{session.game.bushels()}</strong> <small>"bushels"</small></p>
+    <Toolbar/>
   </header>
 }
 

@@ -1,0 +1,41 @@
+import test_tabs { css, wait }
+import ../helpers { open_farm, play_first_year }
+
+with test_tabs
+
+test "the almanac says so when there's nothing in it yet" {
+  tab = open_farm()
+  tab.click("Almanac")
+  expect tab.is_visible("Your yields and soils will be charted here after the first harvest.")
+  tab.click("Close")
+  expect tab.count(css("dialog")) == 0
+}
+
+test "the charts show a year that was worked out by hand" {
+  tab = open_farm()
+  play_first_year(tab)
+  tab.click("Almanac")
+  expect tab.texts(css(".yield")) == ["6", "✕", "16", "2"]
+  expect tab.texts(css("figcaption span")) == ["6 bushels", "0 bushels", "16 bushels", "2 bushels"]
+  expect tab.texts(css(".nutrients")) == ["9", "7", "8", "5", "6", "5", "7", "6"]
+
+  // At five units to a card, the weeds lie from 9 to 11 cards up, and then from 7 to 10.
+  outline = tab.attribute(css("#chart-0 .layer[data-tone=weed]"), "points")
+  expect outline == "46,177.0 79,182.0 79,197.0 46,187.0"
+  tab.hover(css("#chart-1 .year"))
+  wait(1s)
+  expect tab.is_visible("Year 1, pumpkins: ruined. It left 5 nutrients, 5 weeds, 3 snails.")
+}
+
+test "the ledger has the same figures" {
+  tab = open_farm()
+  play_first_year(tab)
+  tab.click("Almanac")
+  tab.click("Ledger")
+  expect tab.texts(css("tbody td, tbody th")).chunks(8).map(row => row.join(", ")) == [
+    "1, Home Field, Wheat, Harvested, 6, 7, 3, 3",
+    "1, Oak Field, Pumpkins, Ruined, 0, 5, 5, 3",
+    "1, Mill Field, Cabbages, Harvested, 16, 5, 2, 2",
+    "1, Chapel Field, Potatoes, Harvested, 2, 6, 1, 4",
+  ]
+}

@@ -1,0 +1,38 @@
+// The masthead's buttons, and the dialogs that they open.
+import icons { Icon }
+import widgets/dialog
+import ../session
+import ./almanac { Almanac }
+
+type Book = almanac
+
+var open_book: Book? = none
+
+pub view Toolbar() {
+  <div class="toolbar">
+    // Once the game is over, the almanac is on the page itself.
+    <button
+      class="ghost"
+      aria-label="Almanac"
+      disabled={session.game.phase == :over}
+      on.click={@open_book = :almanac}
+    >
+      <Icon name={icons.chart_column}/><span class="wide-only">"Almanac"</span>
+    </button>
+  </div>
+  if @open_book == :almanac {
+    <BookDialog title="The almanac"><Almanac fields={session.game.fields}/></BookDialog>
+  }
+}
+
+view BookDialog(title: Str, children: view()) {
+  <dialog.Dialog class="book" aria-label={title} on.close={@open_book = none}>
+    <header>
+      <h2>{title}</h2>
+      <button class="ghost icon" aria-label="Close" on.click={@open_book = none}>
+        <Icon name={icons.x}/>
+      </button>
+    </header>
+    children()
+  </dialog.Dialog>
+}
