@@ -1,13 +1,17 @@
+import widgets/dialog
 import widgets/toasts
 import widgets/tooltips
 import ./rules/calendar { field_count }
 import ./session
+import ./sharing
 import ./views/almanac { Almanac }
 import ./views/field { FieldPanel }
 import ./views/masthead { Masthead }
 import ./views/packets { SeedTray }
 import ./views/prompt { Prompt }
 import ./views/results { Results }
+
+task follow_link { sharing.follow_link() }
 
 view Page() {
   <main data-phase={session.game.phase}>
@@ -22,6 +26,7 @@ view Page() {
       </div>
       if session.game.phase == :planning { <SeedTray/> }
     }
+    <dialog.ConfirmDialog/>
     <toasts.ToastList/>
     <tooltips.Tooltips/>
   </main>

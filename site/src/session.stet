@@ -2,6 +2,7 @@
 // rebuilt by playing them, so even a save that's been edited gives a game that kept the rules.
 import json { Json }
 import storage
+import widgets/dialog
 import widgets/toasts
 import ./rules/calendar { FarmNumber, FieldIndex, PacketIndex }
 import ./rules/game { Game, Move }
@@ -10,7 +11,7 @@ data Saved { farm: FarmNumber, moves: List<Move> = [] }
 Saved is Json
 
 var first_farm = random_farm()
-live saved = storage.slot("farm", Saved { farm: @first_farm }, on.outside_change: @held = none)
+live saved = storage.slot("farm", Saved { farm: @first_farm }, on.outside_change: interrupt())
 
 // The packet that has been picked up, and is waiting for a field.
 pub var held: PacketIndex? = none
@@ -21,12 +22,40 @@ pub live held_packet = @held.map(index => @game.offer().packets[index])
 pub live can_advance =
   @game.allows(:sow) or @game.allows(:end_year) or not @game.safe_draws().is_empty()
 
-fn random_farm() -> FarmNumber { 1 + Random.below(calendar.max_farm_number) }
+pub fn random_farm() -> FarmNumber { 1 + Random.below(calendar.max_farm_number) }
 
 pub fn play(move: Move) {
   if not @game.allows(move) { return }
   @held = none
-  @saved.change(saved => saved.moves.push(move))
+
+  // If another tab has just moved, this move was chosen for a risk that's out of date.
+  shown = @saved.value
+  @saved.change(saved => if saved == shown { saved.moves.push(move) })
+}
+
+// Stops whatever was under way in a game that's about to be replaced.
+fn interrupt() {
+  @held = none
+  draw_safe_cards.stop()
+}
+
+pub action start_farm(farm: FarmNumber) {
+  skip if running
+
+  if @game.is_under_way() {
+    detail = "You're in year {@game.year + 1}, and this game will be lost."
+    is_sure = await dialog.confirm(
+      "Leave this farm?",
+      detail: detail,
+      accept: "Leave",
+      decline: "Stay",
+      is_destructive: true,
+    )
+    if not is_sure { return }
+  }
+
+  interrupt()
+  @saved.set(Saved { farm })
 }
 
 pub fn toggle_held(packet: PacketIndex) {

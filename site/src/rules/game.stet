@@ -45,6 +45,8 @@ pub fn Game.replay(farm: FarmNumber, moves: [Move]) -> Game {
   game
 }
 
+pub fn Game.is_under_way(self) -> Bool { @phase != :over and (@year > 0 or @phase != :planning) }
+
 pub fn Game.offer(self) -> Offer { calendar.offer_for(@farm, @year) }
 
 pub fn Game.planned_for(self, index: FieldIndex) -> Packet? {

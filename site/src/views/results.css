@@ -8,6 +8,11 @@ h3 { margin: 0 0 8px; font-size: 1.05rem; color: inherit }
 .summary { max-width: 26rem }
 .summary, small { color: var(--straw) }
 
+.again { margin-top: 14px }
+.again button { border: 1px solid #9b825f; background: none; color: var(--cream) }
+.again button:hover { border-color: var(--cream) }
+.again .next { background: #ffd75e; color: var(--ink); font-weight: 600 }
+
 .standings { display: grid; gap: 8px; margin: 0; padding: 0; list-style: none }
 li { display: grid; grid-template-columns: 1fr auto; gap: 1px 12px; margin: 0 }
 i { grid-column: 1 / -1; height: 8px; border-radius: 4px; background: #9b825f; transform-origin: left; animation: fill 0.9s ease-out }

@@ -1,6 +1,8 @@
 // The end of the game: how the player did, beside three neighbors on the same farm.
 import ../rules/game { Game }
 import ../rules/neighbors { Neighbor }
+import ../session
+import ../sharing
 import ../words
 
 data Standing { key name: Text, habit: Text, game: Game, is_player: Bool = false }
@@ -27,6 +29,13 @@ pub view Results(game: Game) {
       <p class="place">{verdict(@ahead)}</p>
       <h2>{words.bushels(game.bushels())}</h2>
       <p class="summary">{summary(game)}</p>
+      <div class="row again">
+        <button class="next" on.click={session.start_farm(session.random_farm())}>
+          "Start a new farm"
+        </button>
+        <button on.click={session.start_farm(game.farm)}>"Try this farm again"</button>
+        <button on.click={sharing.copy_challenge()}>"Challenge a friend"</button>
+      </div>
     </div>
     <div>
       <h3>"Your neighbors had the same soil and the same seed"</h3>

@@ -19,6 +19,13 @@ pub view Toolbar() {
     >
       <Icon name={icons.chart_column}/><span class="wide-only">"Almanac"</span>
     </button>
+    <button
+      class="ghost"
+      aria-label="New farm"
+      on.click={session.start_farm(session.random_farm())}
+    >
+      <Icon name={icons.sprout}/><span class="wide-only">"New farm"</span>
+    </button>
   </div>
   if @open_book == :almanac {
     <BookDialog title="The almanac"><Almanac fields={session.game.fields}/></BookDialog>

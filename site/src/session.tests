@@ -1,0 +1,72 @@
+import test_tabs { css, open_tab, wait }
+import ./helpers { draw, open_as, open_farm, sow_in_order }
+
+with test_tabs
+
+test "leaving a game that's under way is confirmed first" {
+  tab = open_farm()
+  sow_in_order(tab)
+  tab.click("New farm")
+  tab.click("Stay")
+  expect tab.is_visible("Farm no. 10") and tab.is_visible("Summer, year 1")
+  tab.click("New farm")
+  tab.click("Leave")
+  expect not tab.is_visible("Farm no. 10") and tab.is_visible("Spring, year 1")
+}
+
+test "safe draws don't carry on into a new farm" {
+  tab = open_farm()
+  sow_in_order(tab)
+  tab.click("Draw while it's safe")
+  tab.click("New farm")
+  tab.click("Leave")
+  sow_in_order(tab)
+  wait(5s)
+  expect tab.count(css(".nothing")) == 4
+}
+
+test "a finished farm can be tried again" {
+  tab = open_as(:hal)
+  tab.click("Try this farm again")
+  expect tab.is_visible("Farm no. 10") and tab.is_visible("Spring, year 1")
+}
+
+test "two tabs that draw at once share one game, and never draw past the safe cards" {
+  first = open_farm()
+  sow_in_order(first)
+  second = open_tab("/")
+  first.click("Draw while it's safe")
+  second.click("Draw while it's safe")
+  wait(20s)
+  for tab in [first, second] {
+    expect tab.texts(css(".harvest")) == ["Harvest 6", "Harvest 12", "Harvest 8", "Harvest 2"]
+  }
+}
+
+test "a draw is dropped if another tab has changed the risk that was shown" {
+  tab = open_farm()
+  sow_in_order(tab)
+  before_bite = tab.stored(:local, "farm")
+  draw(tab, 1, 3)
+  after_bite = tab.stored(:local, "farm")
+  tab.store(:local, "farm", before_bite)
+  tab.store(:local, "farm", after_bite, is_heard: false)
+  expect tab.is_visible("Risk 0 in 16")
+  draw(tab, 1, 1)
+  expect tab.is_visible("Risk 2 in 13")
+}
+
+test "a save that can't be read gives a fresh game" {
+  tab = open_tab("/")
+  tab.store(:local, "farm", each("nonsense", `{"farm":10,"moves":[{"draw":9}]}`))
+  tab.reload()
+  sow_in_order(tab)
+  expect tab.is_visible("Summer, year 1")
+}
+
+test "the game goes on when it can't be saved" {
+  tab = open_farm()
+  tab.set_storage_full(true)
+  sow_in_order(tab)
+  expect tab.is_visible("Summer, year 1")
+}

@@ -1,0 +1,31 @@
+import test_tabs { open_tab }
+import ./helpers { open_as, open_farm, sow_in_order }
+
+with test_tabs
+
+test "a link opens its farm, which is kept after a reload" {
+  tab = open_tab("/?farm=42")
+  expect tab.address() == "/"
+  tab.reload()
+  expect tab.is_visible("Farm no. 42")
+}
+
+test "a link asks before it replaces a game, and a link to the same farm carries on" {
+  tab = open_farm()
+  sow_in_order(tab)
+  tab.visit("/?farm=42")
+  tab.click("Stay")
+  tab.visit("/?farm=10")
+  expect tab.is_visible("Summer, year 1") and not tab.is_visible("Stay")
+}
+
+test "a link to no farm says so, and there's still a game to play" {
+  tab = open_tab("/?farm={each("", "0", "100000", "turnip")}")
+  expect tab.is_visible("That link doesn't lead to a farm.") and tab.is_visible("Spring, year 1")
+}
+
+test "a challenge links to the farm that was played" {
+  tab = open_as(:hal)
+  tab.click("Challenge a friend")
+  expect tab.copied()?.ends_with("/?farm=10") == true
+}
