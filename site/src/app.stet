@@ -1,6 +1,7 @@
 import widgets/dialog
 import widgets/toasts
 import widgets/tooltips
+import ./keys
 import ./rules/calendar { field_count }
 import ./session
 import ./sharing
@@ -14,7 +15,7 @@ import ./views/results { Results }
 task follow_link { sharing.follow_link() }
 
 view Page() {
-  <main data-phase={session.game.phase}>
+  <main data-phase={session.game.phase} on.keydown={keys.press(event)}>
     <Masthead/>
     if session.game.phase == :over {
       <Results game={session.game}/>

@@ -3,13 +3,17 @@ import icons { Icon }
 import widgets/dialog
 import ../session
 import ./almanac { Almanac }
+import ./help { Help }
 
-type Book = almanac
+type Book = rules | almanac
 
 var open_book: Book? = none
 
 pub view Toolbar() {
   <div class="toolbar">
+    <button class="ghost" aria-label="Rules" on.click={@open_book = :rules}>
+      <Icon name={icons.book_open}/><span class="wide-only">"Rules"</span>
+    </button>
     // Once the game is over, the almanac is on the page itself.
     <button
       class="ghost"
@@ -27,6 +31,7 @@ pub view Toolbar() {
       <Icon name={icons.sprout}/><span class="wide-only">"New farm"</span>
     </button>
   </div>
+  if @open_book == :rules { <BookDialog title="How to play"><Help/></BookDialog> }
   if @open_book == :almanac {
     <BookDialog title="The almanac"><Almanac fields={session.game.fields}/></BookDialog>
   }

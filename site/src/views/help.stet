@@ -1,0 +1,66 @@
+// How to play.
+import widgets/shortcuts { KeyCaps }
+import ../art/plants { PlantArt }
+import ../rules/crops { Crop }
+import ../words
+import ./cards { CardFace }
+
+pub view Help() {
+  <p>
+    "Grow as many bushels as you can in twelve years. Each field is a deck of nutrients, weeds "
+    "and pests, and it changes only as its crops' packets say."
+  </p>
+  <div class="seasons">
+    <div>
+      <h3>"Spring: plant"</h3>
+      <p>
+        "Give four of the five packets a field each. Sowing a crop shuffles two of its own pest "
+        "into the deck. In its good year, a crop's packet shows a bushel more for each nutrient."
+      </p>
+    </div>
+    <div>
+      <h3>"Summer: draw"</h3>
+      <p>
+        "Nutrients add bushels, and weeds cost them. A crop survives one of its own pest, and the "
+        "second ruins it, so harvest in time. Other crops' pests are harmless."
+      </p>
+    </div>
+    <div>
+      <h3>"Autumn: the soil changes"</h3>
+      <p>
+        "The drawn cards go back, and the packet's “After” changes are made, even if the crop was "
+        "ruined. Pests stay behind, so repeating a crop breeds them, and rotating starves them."
+      </p>
+    </div>
+  </div>
+  <ul class="pests" aria-label="Each crop's pest">
+    for crop in Crop.all {
+      <li>
+        <svg viewBox="0 0 40 40" width="44" aria-hidden="true"><PlantArt crop={crop}/></svg>
+        <CardFace card={:pest(crop)}/>
+        <small>"{words.plural(:pest(crop))} eat {crop.name}"</small>
+      </li>
+    }
+  </ul>
+  <p>
+    <strong>"Risk 2 in 9"</strong>
+    " means that exactly two of the nine cards left would ruin the crop if drawn next. "
+    <strong>"Averages 12.5 bushels"</strong>
+    " is what a crop would yield over many tries, ruins included, if you always stopped at the "
+    "best moment."
+  </p>
+  <dl class="keys">
+    <Keys keys="q w e r t">"Pick a packet, or harvest a field"</Keys>
+    <Keys keys="1 2 3 4">"Plant a field, or draw from it"</Keys>
+    <Keys keys="s">"Sow, draw while it's safe, or go on"</Keys>
+  </dl>
+}
+
+view Keys(keys: Str, children: view()) {
+  <div>
+    <dt>
+      for name in keys.words().list() { <KeyCaps keys={name}/> }
+    </dt>
+    <dd>children()</dd>
+  </div>
+}
