@@ -58,6 +58,8 @@ pub action start_farm(farm: FarmNumber) {
   @saved.set(Saved { farm })
 }
 
+pub fn hold(packet: PacketIndex?) { @held = packet }
+
 pub fn toggle_held(packet: PacketIndex) {
   @held = if @held == packet { none } else { packet }
 }

@@ -47,6 +47,7 @@
 }
 
 .portrait { flex: none; width: 54px; height: 54px; border-radius: 50%; background: var(--cream) }
+.portrait.carried { position: fixed; z-index: 5; width: 72px; height: 72px; translate: -50% -60%; box-shadow: 0 0 0 4px var(--tone), 0 8px 16px #0008; pointer-events: none }
 .title { display: grid }
 .title strong { font: bold 1.3rem/1.1 var(--font-heading) }
 .title small { color: inherit; font-weight: 600 }
@@ -68,7 +69,7 @@ small { color: #6f5d46; font-size: 0.75rem }
 }
 
 @media (max-width: 900px) and (min-height: 600px) {
-  .tray { position: sticky; bottom: 0; margin: 0 -10px -10px; padding-inline: 10px; background: var(--paper) }
+  .tray { position: sticky; bottom: 0; z-index: 2; margin: 0 -10px -10px; padding-inline: 10px; background: var(--paper) }
   .flap { padding-block: 3px }
   .portrait { width: 38px; height: 38px }
 }

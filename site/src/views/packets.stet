@@ -1,6 +1,8 @@
 // The year's seed packets, each printed with all that its crop does.
+import page
+import extra/sortable/dragging
 import ../art/plants { PlantArt }
-import ../rules/calendar { PacketIndex }
+import ../rules/calendar { FieldIndex, PacketIndex, field_count }
 import ../rules/crops { Card, Stage }
 import ../rules/planting { Packet }
 import ../session
@@ -8,14 +10,59 @@ import ../words
 import ./cards { CardFace }
 
 pub view SeedTray() {
-  <section class="tray" aria-label="Seed packets">
+  live drag = dragging.drag<PacketIndex>(
+    on.lift: session.hold(value),
+    on.drop: drop(),
+    on.cancel: session.hold(none),
+  )
+
+  fn drop() {
+    if session.held is some(packet) and field_under(@drag.pointer) is some(field) {
+      session.play(:place(packet, field))
+    }
+
+    session.hold(none)
+  }
+
+  <section
+    class="tray"
+    aria-label="Seed packets"
+    on.touchmove={if @drag.is_lifted { event.prevent_default() }}
+  >
     for index, packet in session.game.offer().packets key index {
-      <SeedPacket index={index} packet={packet}/>
+      <SeedPacket index={index} packet={packet} on.pointerdown={@drag.begin(index, event.handle)}/>
     }
   </section>
+  if @drag.is_lifted and session.held_packet is some(packet) {
+    <svg
+      class="portrait carried"
+      viewBox="-8 -6 56 56"
+      aria-hidden="true"
+      data-tone={packet.crop}
+      style.left="{@drag.pointer.x}px"
+      style.top="{@drag.pointer.y}px"
+    >
+      <PlantArt crop={packet.crop}/>
+    </svg>
+  }
 }
 
-view SeedPacket(index: PacketIndex, packet: Packet) {
+fn field_under(point: dragging.Point) -> FieldIndex? {
+  // On a phone, the tray covers part of the fields.
+  if is_under(point, ".tray") { return none }
+  for index in 0..field_count {
+    if is_under(point, "#field-{index}") { return index }
+  }
+
+  none
+}
+
+fn is_under(point: dragging.Point, selector: Str) -> Bool {
+  box = page.rect(selector) else return false
+  box.x <= point.x <= box.x + box.width and box.y <= point.y <= box.y + box.height
+}
+
+view SeedPacket(index: PacketIndex, packet: Packet, ...button) {
   live field = session.game.plan.field_of(index)
 
   <button
@@ -25,6 +72,7 @@ view SeedPacket(index: PacketIndex, packet: Packet) {
     data-tone={packet.crop}
     aria-pressed={session.held == index}
     on.click={session.toggle_held(index)}
+    ...
   >
     <span class="flap">
       <svg class="portrait" viewBox="-8 -6 56 56" aria-hidden="true">

@@ -1,4 +1,4 @@
-import test_tabs { css }
+import test_tabs { browser_only, css }
 import ../helpers { open_farm }
 
 with test_tabs
@@ -30,4 +30,21 @@ test "one packet is held at a time, and a second click puts it down" {
   expect tab.texts(css("[aria-pressed=true] strong")) == ["Potatoes"]
   tab.click(css("#packet-3"))
   expect tab.count(css("[aria-pressed=true]")) == 0
+}
+
+test "a packet can be dragged to a field, and a drag that misses or is canceled plants nothing" {
+  browser_only()
+  tab = open_farm()
+  tab.drag(css("#packet-4"), css("#field-1"))
+  expect tab.count(css("[aria-pressed=true]")) == 0
+  tab.drag(css("#packet-0"), css("h1"))
+  tab.point_at(css("#packet-2"), 20.0, 20.0)
+  tab.pointer_down()
+  tab.point_at(css("#field-0"), 50.0, 50.0)
+  expect tab.count(css(".carried")) == 1
+  tab.press("escape")
+  tab.pointer_up()
+  expect tab.texts(css(".slot strong")) == ["Bare soil", "Clover", "Bare soil", "Bare soil"]
+  tab.click(css("#packet-0"))
+  expect tab.is_visible("Now choose a field for the wheat.")
 }
