@@ -16,9 +16,14 @@ pub fn plant(tab: BrowserTab, packet: Int, field: Int) {
   tab.click(css("#field-{field} .slot"))
 }
 
-// Puts the first four packets in the four fields, and sows them.
+// Puts the first four packets in the four fields, and sows them. It picks them by the keyboard,
+// since a click might begin a drag, and that moves a test to the slower, real browser.
 pub fn sow_in_order(tab: BrowserTab) {
-  for index in 0..4 { plant(tab, index, index) }
+  for index in 0..4 {
+    tab.press_in(css("#packet-{index}"), "enter")
+    tab.click(css("#field-{index} .slot"))
+  }
+
   tab.click("Sow the fields")
 }
 

@@ -4,7 +4,7 @@ import ./rules/calendar { FieldIndex, PacketIndex, field_count, packet_count }
 import ./rules/game { Move }
 import ./session
 
-type Order = pick(PacketIndex) | choose(FieldIndex) | play(Move) | advance
+type Order = pick(PacketIndex) | put_down | choose(FieldIndex) | play(Move) | advance
 
 const letters: List<Text> = ["q", "w", "e", "r", "t"]
 
@@ -16,6 +16,7 @@ pub fn press(event: KeyEvent) {
   order = @listener.press(event, commands(session.game.phase == :planning)) else return
   match order {
     :pick(packet) => session.toggle_held(packet)
+    :put_down => session.hold(none)
     :choose(field) => session.choose_field(field)
     :play(move) => session.play(move)
     :advance => session.advance()
@@ -25,6 +26,7 @@ pub fn press(event: KeyEvent) {
 fn commands(is_planning: Bool) -> List<Command<Order>> {
   var all: List<Command<Order>> = [Command { id: :advance, label: "Go on", keys: "s" }]
   if is_planning {
+    all.push(Command { id: :put_down, label: "Put down", keys: "escape" })
     for i in 0..packet_count {
       all.push(Command { id: :pick(i), label: "Pick", keys: letters[i] })
     }

@@ -49,6 +49,8 @@ pub fn Game.is_under_way(self) -> Bool { @phase != :over and (@year > 0 or @phas
 
 pub fn Game.offer(self) -> Offer { calendar.offer_for(@farm, @year) }
 
+pub fn Game.next_offer(self) -> Offer? { calendar.offer_for(@farm, try Year.of(@year + 1)) }
+
 pub fn Game.planned_for(self, index: FieldIndex) -> Packet? {
   @offer().packets[try @plan.packet_in(index)]
 }

@@ -1,4 +1,4 @@
-import test_tabs { browser_only, css }
+import test_tabs { css }
 import ../helpers { open_farm }
 
 with test_tabs
@@ -33,7 +33,6 @@ test "one packet is held at a time, and a second click puts it down" {
 }
 
 test "a packet can be dragged to a field, and a drag that misses or is canceled plants nothing" {
-  browser_only()
   tab = open_farm()
   tab.drag(css("#packet-4"), css("#field-1"))
   expect tab.count(css("[aria-pressed=true]")) == 0

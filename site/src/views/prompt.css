@@ -4,7 +4,18 @@ p[role=status] { display: grid; flex: 1; margin: 0 }
 strong { font: bold 1.3rem/1.25 var(--font-heading) }
 .advice { color: var(--muted-foreground); line-height: 1.3 }
 
+.coming { display: flex; align-items: center; gap: 5px; color: var(--muted-foreground) }
+.coming small { margin-right: 4px }
+.coming svg { width: 40px; overflow: visible; border-radius: 50%; background: var(--cream); box-shadow: inset 0 0 0 2px var(--tone) }
+.sun { fill: #ffc61a; stroke: #d98a00; stroke-width: 7; stroke-dasharray: 2 2.4; paint-order: stroke }
+
 button { min-width: 11.5rem; min-height: 44px; font-size: 1rem }
+
+@media (max-width: 900px) {
+  .prompt { flex-wrap: wrap }
+  .coming { flex-basis: 100%; order: -1 }
+  .coming svg { width: 30px }
+}
 
 @media (max-width: 560px) {
   .prompt { gap: 8px }

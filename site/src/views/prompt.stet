@@ -1,5 +1,6 @@
 // Says what to do now, and has the button that moves the year on.
-import ../rules/calendar { year_count }
+import ../art/plants { PlantArt }
+import ../rules/calendar { Offer, year_count }
 import ../session
 import ../words
 
@@ -21,9 +22,30 @@ pub view Prompt() {
       <strong>"{@step.season}, year {session.game.year + 1}"</strong>
       <span class="advice">{@step.advice}</span>
     </p>
+    if session.game.next_offer() is some(offer) { <ComingSeed offer={offer}/> }
     <button class="primary" disabled={not session.can_advance} on.click={session.advance()}>
       {@step.button}
     </button>
+  </div>
+}
+
+// Seeing a year ahead lets the player plan a rotation.
+view ComingSeed(offer: Offer) {
+  <div class="coming">
+    <small>"Next year's seed"</small>
+    for index, packet in offer.packets key index {
+      name = words.crop_name(packet.crop) + if packet.is_favored { ", in a good year" } else { "" }
+      <svg
+        viewBox="-7 -6 54 54"
+        role="img"
+        aria-label={name}
+        data-tip={name}
+        data-tone={packet.crop}
+      >
+        <PlantArt crop={packet.crop}/>
+        if packet.is_favored { <circle class="sun" cx="40" cy="0" r="7"/> }
+      </svg>
+    }
   </div>
 }
 

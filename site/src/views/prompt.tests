@@ -1,0 +1,19 @@
+import test_tabs { css }
+import ../helpers { open_as, open_farm, play_first_year }
+
+with test_tabs
+
+test "the seed that's promised for next year is the seed that comes" {
+  tab = open_farm()
+  promised = List.filled_by(5, i => tab.name_of(css(".coming svg:nth-of-type({i + 1})")))
+  good_potatoes = "Potatoes, in a good year"
+  expect promised == ["Wheat", "Pumpkins", good_potatoes, good_potatoes, "Clover"]
+  play_first_year(tab)
+  tab.click("Next year")
+  expect tab.texts(css(".packet strong")) == ["Wheat", "Pumpkins", "Potatoes", "Potatoes", "Clover"]
+}
+
+test "the last year promises none" {
+  tab = open_as(:hal, years: 11)
+  expect tab.is_visible("Spring, year 12") and tab.count(css(".coming")) == 0
+}
