@@ -5,7 +5,7 @@
 :root {
   --font-heading: "Iowan Old Style", "Palatino Linotype", Palatino, Georgia, "Liberation Serif", serif;
   --radius: 10px;
-  --paper: light-dark(#f6efdf, #1c1814);
+  --background: light-dark(#f6efdf, #1c1814);
   --sheet: light-dark(#fffaf0, #29231d);
   --rule: light-dark(#dfd2b6, #463c31);
   --earth: #43301f;
@@ -15,7 +15,7 @@
   --alarm: #ff7059;
 }
 
-html, body { background: var(--paper) }
+html, body { background: var(--background) }
 h1, h2, h3 { font-family: var(--font-heading) }
 
 /* A crop shares its color with its pest. */

@@ -16,7 +16,13 @@ main {
 .fields { display: grid; grid-template-columns: repeat(4, 1fr); gap: 12px }
 
 /* This leaves room for a third row of cards, so that planting seldom moves the packets. */
-[data-phase=planning] .fields { min-height: 412px }
+@media (min-height: 781px) {
+  [data-phase=planning] .fields { min-height: 412px }
+}
+
+@media (max-height: 780px) {
+  main { gap: 8px; padding-top: 6px }
+}
 
 @media (max-width: 900px) {
   main { gap: 10px; padding: 10px }

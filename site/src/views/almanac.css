@@ -1,3 +1,5 @@
+div :global([role=tabpanel]) { padding-top: 14px }
+
 .legend { display: flex; flex-wrap: wrap; gap: 6px 16px; margin: 0 0 12px; padding: 0; font-size: 0.85rem; list-style: none }
 .legend li { display: flex; align-items: center; gap: 6px; margin: 0 }
 .legend :global(.face) { width: 21px; height: 28px }

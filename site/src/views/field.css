@@ -17,8 +17,12 @@ h2 { position: absolute; top: 8px; left: 12px; margin: 0; font-size: 1.15rem; co
 
 .underground { display: flex; flex: 1; flex-direction: column; gap: 10px; padding: 6px 12px 12px }
 
+@media (min-width: 1101px) and (max-height: 780px) {
+  .field { --cards-across: 10 }
+}
+
 @media (max-width: 560px) {
-  .field { --cards-across: 6 }
+  .field { --cards-across: 7 }
   h2 { top: 4px; left: 8px; font-size: 0.95rem }
   .crop { top: 25px; left: 4px; padding: 0 4px; font-size: 0.65rem }
   .underground { gap: 8px; padding: 4px 8px 10px }

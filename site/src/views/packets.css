@@ -69,7 +69,17 @@ small { color: #6f5d46; font-size: 0.75rem }
 }
 
 @media (max-width: 900px) and (min-height: 600px) {
-  .tray { position: sticky; bottom: 0; z-index: 2; margin: 0 -10px -10px; padding-inline: 10px; background: var(--paper) }
+  .tray { position: sticky; bottom: 0; z-index: 2; margin: 0 -10px -10px; padding-inline: 10px; background: var(--background) }
   .flap { padding-block: 3px }
   .portrait { width: 38px; height: 38px }
+}
+
+@media (max-width: 560px) {
+  .tray { grid-template-columns: repeat(5, 162px) }
+  .packet { font-size: 0.74rem; line-height: 1.25 }
+  .flap, .worths { gap: 5px; padding-inline: 6px }
+  .title strong { font-size: 1.1rem }
+  .worth { gap: 3px; font-size: 0.92rem }
+  .printed { margin-inline: 6px }
+  .printed small { width: 2.1rem; font-size: 0.7rem }
 }

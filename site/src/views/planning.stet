@@ -12,7 +12,7 @@ pub view PlanningField(index: FieldIndex, field: Field) {
   <Slot index={index} field={field}/>
   if session.game.planned_for(index) is some(packet) {
     <Changes
-      title="Deck after {packet.crop.name}"
+      title="After {packet.crop.name}"
       earlier={field.soil()}
       later={field.soil().after_year_of(packet.crop)}
     />

@@ -17,6 +17,12 @@ button { min-width: 11.5rem; min-height: 44px; font-size: 1rem }
   .coming svg { width: 30px }
 }
 
+/* With the fields in two rows, the button stays in reach, and next year's seed scrolls away. */
+@media (max-width: 900px) and (min-height: 600px) {
+  .prompt { position: sticky; top: 0; z-index: 2; margin: -6px -10px; padding: 6px 10px 4px; background: var(--background) }
+  .prompt:has(.coming) { top: -38px }
+}
+
 @media (max-width: 560px) {
   .prompt { gap: 8px }
   strong { font-size: 1.1rem }

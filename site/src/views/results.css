@@ -23,4 +23,5 @@ i { grid-column: 1 / -1; height: 8px; border-radius: 4px; background: #9b825f; t
 
 @media (max-width: 900px) {
   .results { grid-template-columns: 1fr; padding: 16px }
+  small { display: block }
 }
