@@ -26,3 +26,10 @@ test "planning, drawing and the results all fit a phone" {
   finished.resize(360, 740)
   expect not finished.overflows_horizontally(css("html"))
 }
+
+test "clicking at random breaks nothing" {
+  set_time_limit(120s)
+  tab = open_farm()
+  sow_in_order(tab)
+  tab.run_random_steps(60)
+}
