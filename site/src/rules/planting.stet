@@ -65,6 +65,9 @@ pub fn Planting.risk(self) -> Risk {
   claim result.ruinous == @pile.count(card => @would_ruin(card))
   claim @is_ruined() or result.remaining > 0
 
+  // Only the crop's own pests are ever counted.
+  claim result.ruinous == if @bites() == 0 { 0 } else { copies(@pile, :pest(@packet.crop)) }
+
   Risk { ruinous: @pile.count(card => @would_ruin(card)), remaining: @pile.size }
 }
 

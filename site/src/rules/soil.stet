@@ -49,7 +49,11 @@ pub fn Soil.after(self, crop: Crop, stage: Stage) -> Soil {
 }
 
 // The deck that the next crop will find.
-pub fn Soil.after_year_of(self, crop: Crop) -> Soil { @after(crop, :sowing).after(crop, :clearing) }
+pub fn Soil.after_year_of(self, crop: Crop) -> Soil {
+  claim is_as_printed(@after(crop, :sowing), crop, :clearing, result)
+
+  @after(crop, :sowing).after(crop, :clearing)
+}
 
 pub proof fn wheat_takes_and_clover_gives(soil: Soil) {
   spec nutrients = soil.count(:nutrient)
