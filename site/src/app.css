@@ -9,9 +9,26 @@ main {
 }
 
 /* The phases of a year are its spring, summer and autumn. */
-[data-phase=planning] { --sky: #d6ebee; --far-hills: #b5d3ab; --near-hills: #9bc47c; --leaves: #74a855 }
-[data-phase=growing] { --sky: #aadaf2; --far-hills: #9cc79c; --near-hills: #b1cc76; --leaves: #4c8744 }
-[data-phase=gathered] { --sky: #fbdcae; --far-hills: #d9bf8c; --near-hills: #c4ad62; --leaves: #cf7433 }
+[data-phase=planning] {
+  --sky: #d6ebee;
+  --far-hills: #b5d3ab;
+  --near-hills: #9bc47c;
+  --leaves: #74a855;
+}
+
+[data-phase=growing] {
+  --sky: #aadaf2;
+  --far-hills: #9cc79c;
+  --near-hills: #b1cc76;
+  --leaves: #4c8744;
+}
+
+[data-phase=gathered] {
+  --sky: #fbdcae;
+  --far-hills: #d9bf8c;
+  --near-hills: #c4ad62;
+  --leaves: #cf7433;
+}
 
 .fields { display: grid; grid-template-columns: repeat(4, 1fr); gap: 12px }
 

@@ -16,7 +16,13 @@
 
 .makeup { margin: 6px 0 0; font-size: 0.8rem; line-height: 1.3; color: var(--straw) }
 
-h3 { margin: 0 0 6px; font: 600 0.68rem/1.3 var(--font-sans); letter-spacing: 0.06em; text-transform: uppercase; color: var(--straw) }
+h3 {
+  margin: 0 0 6px;
+  font: 600 0.68rem/1.3 var(--font-sans);
+  letter-spacing: 0.06em;
+  text-transform: uppercase;
+  color: var(--straw);
+}
 
 .alarming .face { outline: 2.5px solid var(--alarm); box-shadow: 0 0 12px 2px var(--alarm) }
 

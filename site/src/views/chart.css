@@ -5,7 +5,14 @@ text { fill: var(--muted-foreground); font-size: 10.5px; text-anchor: middle }
 .tick { text-anchor: end }
 .yield { fill: var(--foreground); font-weight: 700 }
 .lost { fill: var(--destructive) }
-.nutrients { fill: var(--ink); stroke: #86bf55; stroke-width: 3; stroke-linejoin: round; paint-order: stroke }
+
+.nutrients {
+  fill: var(--ink);
+  stroke: #86bf55;
+  stroke-width: 3;
+  stroke-linejoin: round;
+  paint-order: stroke;
+}
 
 .bar, .layer { fill: var(--tone) }
 .band { fill: var(--foreground); opacity: 0 }

@@ -13,7 +13,17 @@
 
 h2 { position: absolute; top: 8px; left: 12px; margin: 0; font-size: 1.15rem; color: var(--ink) }
 
-.crop { position: absolute; top: 35px; left: 10px; margin: 0; padding: 0 7px; border-radius: 9px; background: var(--tone); color: var(--ink); font-size: 0.75rem }
+.crop {
+  position: absolute;
+  top: 35px;
+  left: 10px;
+  margin: 0;
+  padding: 0 7px;
+  border-radius: 9px;
+  background: var(--tone);
+  color: var(--ink);
+  font-size: 0.75rem;
+}
 
 .underground { display: flex; flex: 1; flex-direction: column; gap: 10px; padding: 6px 12px 12px }
 

@@ -1,30 +1,73 @@
 /* The controls are above the cards and keep their height, so Draw never moves from under a finger. */
-.controls { display: flex; flex-direction: column; justify-content: space-between; gap: 4px; min-height: 112px }
+.controls {
+  display: flex;
+  flex-direction: column;
+  justify-content: space-between;
+  gap: 4px;
+  min-height: 112px;
+}
 
 p { margin: 0 }
 .hint { font-size: 0.82rem; line-height: 1.25; color: var(--straw) }
 
 .risk { color: #bfe39a }
 .at-risk { color: #ffa08f }
-.risk p { display: flex; justify-content: space-between; font-size: 1.05rem; font-variant-numeric: tabular-nums }
+
+.risk p {
+  display: flex;
+  justify-content: space-between;
+  font-size: 1.05rem;
+  font-variant-numeric: tabular-nums;
+}
+
 .notches { display: flex; gap: 2px }
 .notches i { flex: 1; height: 8px; border-radius: 2px; background: #ffffff38 }
 .notches .ruinous { background: var(--alarm) }
 
 .choices { display: grid; grid-template-columns: 1fr 1fr; gap: 8px }
-.choices button { min-height: 44px; padding: 0 4px; border: 0; color: var(--ink); font-size: 1rem; font-weight: 700; box-shadow: 0 3px 0 #0006 }
+
+.choices button {
+  min-height: 44px;
+  padding: 0 4px;
+  border: 0;
+  color: var(--ink);
+  font-size: 1rem;
+  font-weight: 700;
+  box-shadow: 0 3px 0 #0006;
+}
+
 .choices button:hover { filter: brightness(1.07) }
 .choices button:active { translate: 0 2px; box-shadow: 0 1px 0 #0006 }
 .choices button:focus-visible { outline: 3px solid #fff; outline-offset: 2px }
 .draw { background: #f3e7cb; touch-action: manipulation }
 .harvest { background: #edbe3f }
 
-.outcome { align-items: center; justify-content: center; gap: 0; padding: 6px; border-radius: 10px; background: #ffffff14; text-align: center }
+.outcome {
+  align-items: center;
+  justify-content: center;
+  gap: 0;
+  padding: 6px;
+  border-radius: 10px;
+  background: #ffffff14;
+  text-align: center;
+}
+
 .outcome strong { font: bold 2rem/1.15 var(--font-heading); color: #ffd75e }
 .ruined { background: #6b2417; animation: shudder 0.4s }
 .ruined strong { color: #ffc4b8 }
 
-.drawn { display: grid; grid-template-columns: repeat(calc(var(--cards-across) - 1), 1fr); gap: 4px; min-height: 76px; margin: 0; padding: 6px 6px 2px; border-radius: 8px; background: #00000038; list-style: none }
+.drawn {
+  display: grid;
+  grid-template-columns: repeat(calc(var(--cards-across) - 1), 1fr);
+  gap: 4px;
+  min-height: 76px;
+  margin: 0;
+  padding: 6px 6px 2px;
+  border-radius: 8px;
+  background: #00000038;
+  list-style: none;
+}
+
 .drawn li { min-width: 0; margin: 0; text-align: center }
 .drawn li[data-role] { animation: turn-up 0.3s ease-out }
 .drawn small { display: block; color: var(--straw); font-size: 0.78rem; font-weight: 700 }

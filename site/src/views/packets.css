@@ -1,4 +1,10 @@
-.tray { display: grid; grid-template-columns: repeat(5, minmax(196px, 216px)); justify-content: safe center; gap: 14px; padding-top: 6px }
+.tray {
+  display: grid;
+  grid-template-columns: repeat(5, minmax(196px, 216px));
+  justify-content: safe center;
+  gap: 14px;
+  padding-top: 6px;
+}
 
 .packet {
   position: relative;
@@ -20,7 +26,11 @@
 }
 
 .packet:hover { translate: 0 -3px }
-.packet[aria-pressed=true] { translate: 0 -8px; box-shadow: 0 0 0 3px var(--foreground), 0 10px 18px #2e211550 }
+
+.packet[aria-pressed=true] {
+  translate: 0 -8px;
+  box-shadow: 0 0 0 3px var(--foreground), 0 10px 18px #2e211550;
+}
 
 .placed:not([aria-pressed=true]) > :not(.tag) { opacity: 0.55 }
 
@@ -47,7 +57,17 @@
 }
 
 .portrait { flex: none; width: 54px; height: 54px; border-radius: 50%; background: var(--cream) }
-.portrait.carried { position: fixed; z-index: 5; width: 72px; height: 72px; translate: -50% -60%; box-shadow: 0 0 0 4px var(--tone), 0 8px 16px #0008; pointer-events: none }
+
+.portrait.carried {
+  position: fixed;
+  z-index: 5;
+  width: 72px;
+  height: 72px;
+  translate: -50% -60%;
+  box-shadow: 0 0 0 4px var(--tone), 0 8px 16px #0008;
+  pointer-events: none;
+}
+
 .title { display: grid }
 .title strong { font: bold 1.3rem/1.1 var(--font-heading) }
 .title small { color: inherit; font-weight: 600 }
@@ -58,7 +78,14 @@ small { color: #6f5d46; font-size: 0.75rem }
 .worth { display: flex; align-items: center; gap: 5px; font-size: 1.05rem; font-weight: 700 }
 .worth :global(.face) { width: 21px; height: 28px }
 
-.printed { display: flex; margin: 0 12px; padding: 5px 0; border-top: 1px dashed #d5c5a3; white-space: nowrap }
+.printed {
+  display: flex;
+  margin: 0 12px;
+  padding: 5px 0;
+  border-top: 1px dashed #d5c5a3;
+  white-space: nowrap;
+}
+
 .printed small { flex: none; width: 2.5rem; padding-top: 1px }
 .printed :global(.face) { width: 17px; height: 22px; margin: -2px 0 -2px 6px }
 .change { display: block }
@@ -69,7 +96,15 @@ small { color: #6f5d46; font-size: 0.75rem }
 }
 
 @media (max-width: 900px) and (min-height: 600px) {
-  .tray { position: sticky; bottom: 0; z-index: 2; margin: 0 -10px -10px; padding-inline: 10px; background: var(--background) }
+  .tray {
+    position: sticky;
+    bottom: 0;
+    z-index: 2;
+    margin: 0 -10px -10px;
+    padding-inline: 10px;
+    background: var(--background);
+  }
+
   .flap { padding-block: 3px }
   .portrait { width: 38px; height: 38px }
 }

@@ -6,8 +6,22 @@ strong { font: bold 1.3rem/1.25 var(--font-heading) }
 
 .coming { display: flex; align-items: center; gap: 5px; color: var(--muted-foreground) }
 .coming small { margin-right: 4px }
-.coming svg { width: 40px; overflow: visible; border-radius: 50%; background: var(--cream); box-shadow: inset 0 0 0 2px var(--tone) }
-.sun { fill: #ffc61a; stroke: #d98a00; stroke-width: 7; stroke-dasharray: 2 2.4; paint-order: stroke }
+
+.coming svg {
+  width: 40px;
+  overflow: visible;
+  border-radius: 50%;
+  background: var(--cream);
+  box-shadow: inset 0 0 0 2px var(--tone);
+}
+
+.sun {
+  fill: #ffc61a;
+  stroke: #d98a00;
+  stroke-width: 7;
+  stroke-dasharray: 2 2.4;
+  paint-order: stroke;
+}
 
 button { min-width: 11.5rem; min-height: 44px; font-size: 1rem }
 
@@ -19,7 +33,15 @@ button { min-width: 11.5rem; min-height: 44px; font-size: 1rem }
 
 /* With the fields in two rows, the button stays in reach, and next year's seed scrolls away. */
 @media (max-width: 900px) and (min-height: 600px) {
-  .prompt { position: sticky; top: 0; z-index: 2; margin: -6px -10px; padding: 6px 10px 4px; background: var(--background) }
+  .prompt {
+    position: sticky;
+    top: 0;
+    z-index: 2;
+    margin: -6px -10px;
+    padding: 6px 10px 4px;
+    background: var(--background);
+  }
+
   .prompt:has(.coming) { top: -38px }
 }
 

@@ -11,7 +11,7 @@ live step = match session.game.phase {
   :growing => Step { season: "Summer", advice: growing_advice(), button: "Draw while it's safe" }
   :gathered | :over => Step {
     season: "Autumn",
-    advice: "This year brought in {words.bushels(session.game.bushels_in(session.game.year))}. Each crop has left its mark on its deck.",
+    advice: autumn_report(),
     button: if session.game.year + 1 < year_count { "Next year" } else { "See the results" },
   }
 }
@@ -65,4 +65,9 @@ fn planning_advice() -> Text {
     4 => "Each field is a deck, and each crop changes it. Pick a seed packet below, then a field."
     count => "{count} more fields need a packet."
   }
+}
+
+fn autumn_report() -> Text {
+  harvest = words.bushels(session.game.bushels_in(session.game.year))
+  "This year brought in {harvest}. Each crop has left its mark on its deck."
 }

@@ -1,4 +1,13 @@
-.results { display: grid; grid-template-columns: 1fr 1fr; align-items: center; gap: 20px 40px; padding: 22px 28px; border-radius: 14px; background: var(--earth); color: var(--cream) }
+.results {
+  display: grid;
+  grid-template-columns: 1fr 1fr;
+  align-items: center;
+  gap: 20px 40px;
+  padding: 22px 28px;
+  border-radius: 14px;
+  background: var(--earth);
+  color: var(--cream);
+}
 
 .verdict { outline: none }
 p { margin: 0 }
@@ -15,7 +24,16 @@ h3 { margin: 0 0 8px; font-size: 1.05rem; color: inherit }
 
 .standings { display: grid; gap: 8px; margin: 0; padding: 0; list-style: none }
 li { display: grid; grid-template-columns: 1fr auto; gap: 1px 12px; margin: 0 }
-i { grid-column: 1 / -1; height: 8px; border-radius: 4px; background: #9b825f; transform-origin: left; animation: fill 0.9s ease-out }
+
+i {
+  grid-column: 1 / -1;
+  height: 8px;
+  border-radius: 4px;
+  background: #9b825f;
+  transform-origin: left;
+  animation: fill 0.9s ease-out;
+}
+
 .player { color: #ffd75e }
 .player i { background: currentColor }
 

@@ -5,7 +5,13 @@ svg { display: block; width: 100% }
 .withered .plant { transform: skewX(-28deg) scaleY(0.65); animation: wilt 0.8s }
 
 .weed { color: #d9d4bd; filter: drop-shadow(0 0 1px var(--ink)) drop-shadow(0 0 1px var(--ink)) }
-.pest { color: var(--ink); filter: drop-shadow(0 0 1.5px #fff) drop-shadow(0 0 2px #fff); animation: creep 0.5s ease-out }
+
+.pest {
+  color: var(--ink);
+  filter: drop-shadow(0 0 1.5px #fff) drop-shadow(0 0 2px #fff);
+  animation: creep 0.5s ease-out;
+}
+
 .sack { animation: drop 0.35s ease-in backwards }
 
 @keyframes wilt { from { transform: none } }
