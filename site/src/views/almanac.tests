@@ -22,6 +22,7 @@ test "the charts show a year that was worked out by hand" {
   // At five units to a card, the weeds lie from 9 to 11 cards up, and then from 7 to 10.
   outline = tab.attribute(css("#chart-0 .layer[data-tone=weed]"), "points")
   expect outline == "46,177.0 79,182.0 79,197.0 46,187.0"
+  expect tab.attribute(css("#chart-0 .year"), "transform") == "translate(79 0)"
   tab.hover(css("#chart-1 .year"))
   wait(1s)
   expect tab.is_visible("Year 1, pumpkins: ruined. It left 5 nutrients, 5 weeds, 3 snails.")

@@ -26,6 +26,7 @@ test "the pile and the meter mark the crop's own pests, and no others" {
   tab = open_farm()
   sow_in_order(tab)
   draw(tab, 3, 3)
+  expect tab.texts(css("#field-3 .crop")) == ["Potatoes nutrient +3, weed −1"]
   expect tab.texts(css("#field-3 .drawn small")) == ["−1", "+3", "bite"]
   expect tab.texts(css("#field-3 .makeup")) == ["6 nutrients, 2 weeds, 1 moth, 3 beetles"]
   expect (tab.count(css(".alarming")), tab.count(css(".alarming > [data-tone=potatoes]"))) == (3, 3)
@@ -42,6 +43,7 @@ test "a crow doesn't hurt cabbages that have been bitten, but a second moth ruin
   draw(tab, 2, 1)
   expect tab.is_visible("The moths got the cabbages.") and tab.count(css("#field-2 button")) == 0
   expect tab.texts(css("#field-2 .makeup")) == ["5 nutrients, 2 weeds, 2 moths"]
+  expect (tab.count(css(".added")), tab.count(css(".removed"))) == (1, 2)
 }
 
 test "a field that's harvested while safe cards are being drawn gets no more of them" {
