@@ -33,7 +33,7 @@ main {
 .fields { display: grid; grid-template-columns: repeat(4, 1fr); gap: 12px }
 
 /* This leaves room for a third row of cards, so that planting seldom moves the packets. */
-@media (min-height: 781px) {
+@media (min-width: 1101px) and (min-height: 781px) {
   [data-phase=planning] .fields { min-height: 412px }
 }
 

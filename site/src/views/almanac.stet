@@ -44,6 +44,7 @@ view Charts(fields: List<Field>) {
   <ul class="legend" aria-label="Key">
     for kind in card_kinds key kind { <li><CardFace card={kind}/> {words.plural(kind)}</li> }
     <li><b class="danger">"✕"</b> "ruined"</li>
+    <li class="muted">"The figures in the soil count its nutrients after each year."</li>
   </ul>
   <div class="charts">
     for index, field in fields key index {

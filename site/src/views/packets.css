@@ -1,6 +1,6 @@
 .tray {
   display: grid;
-  grid-template-columns: repeat(5, minmax(196px, 216px));
+  grid-template-columns: repeat(5, minmax(184px, 216px));
   justify-content: safe center;
   gap: 14px;
   padding-top: 6px;
