@@ -25,12 +25,16 @@ pub live can_advance =
 pub fn random_farm() -> FarmNumber { 1 + Random.below(calendar.max_farm_number) }
 
 pub fn play(move: Move) {
-  if not @game.allows(move) { return }
+  if @game.allows(move) { play_together([move]) }
+}
+
+// Makes all of these moves, or none.
+fn play_together(moves: [Move]) {
   @held = none
 
-  // If another tab has just moved, this move was chosen for a risk that's out of date.
+  // If another tab has just moved, these moves were chosen for risks that are out of date.
   shown = @saved.value
-  @saved.change(saved => if saved == shown { saved.moves.push(move) })
+  @saved.change(saved => if saved == shown { saved.moves.extend(moves) })
 }
 
 // Stops whatever was under way in a game that's about to be replaced.
@@ -90,7 +94,7 @@ action draw_safe_cards() {
   skip if running
 
   while not @game.safe_draws().is_empty() {
-    for move in @game.safe_draws() { play(move) }
+    play_together(@game.safe_draws())
     await sleep(280ms)
   }
 }

@@ -1,4 +1,4 @@
-import test_tabs { css, open_tab, wait }
+import test_tabs { BrowserTab, css, open_tab, wait }
 import ./helpers { draw, open_as, open_farm, sow_in_order }
 
 with test_tabs
@@ -43,7 +43,9 @@ test "two tabs that draw at once share one game, and never draw past the safe ca
   }
 }
 
-test "a draw is dropped if another tab has changed the risk that was shown" {
+// Another tab has drawn the pumpkins' first snail, and this one hasn't heard yet. Their next card
+// is the second snail.
+fn open_with_unheard_bite() -> BrowserTab {
   tab = open_farm()
   sow_in_order(tab)
   before_bite = tab.stored(:local, "farm")
@@ -51,9 +53,25 @@ test "a draw is dropped if another tab has changed the risk that was shown" {
   after_bite = tab.stored(:local, "farm")
   tab.store(:local, "farm", before_bite)
   tab.store(:local, "farm", after_bite, is_heard: false)
+  tab
+}
+
+test "a draw is dropped if another tab has changed the risk that was shown" {
+  tab = open_with_unheard_bite()
   expect tab.is_visible("Risk 0 in 16")
   draw(tab, 1, 1)
   expect tab.is_visible("Risk 2 in 13")
+}
+
+test "safe draws take no risk in a field where another tab has just drawn a pest" {
+  tab = open_with_unheard_bite()
+  helpers.draw_safe_cards(tab)
+  expect tab.texts(css(".outcome span")) == []
+  expect tab.texts(css("#field-1 .risk strong")) == ["Risk 2 in 13"]
+
+  // Now that it has caught up, the tab can draw the other fields' safe cards.
+  helpers.draw_safe_cards(tab)
+  expect tab.texts(css(".harvest")) == ["Harvest 6", "Harvest 12", "Harvest 8", "Harvest 2"]
 }
 
 test "a save that can't be read gives a fresh game" {
