@@ -35,6 +35,10 @@ pub fn Field.soils(self) -> List<Soil> { [@first_soil] + @seasons.map(season => 
 
 pub fn Field.bushels(self) -> Int { @seasons.sum(season => season.grown.bushels()) }
 
+pub spec fn Field.crops_sown(self) -> Int {
+  @seasons.size + if @planting is none { 0 } else { 1 }
+}
+
 pub fn Field.sow(edit self, packet: Packet) {
   require @planting is none
   claim is_sowing(old self, packet, self)

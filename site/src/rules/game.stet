@@ -1,7 +1,8 @@
 // A whole game: twelve years of planning, sowing and drawing in four fields.
 import json { Json }
 import ./calendar { FarmNumber, FieldIndex, Offer, PacketIndex, Year, field_count, year_count }
-import ./field { Field }
+import ./crops { Card }
+import ./field { Field, is_draw, is_harvest, is_sowing }
 import ./plan { Plan }
 import ./planting { Packet }
 import ./soil { Soil }
@@ -34,6 +35,15 @@ pub type Game {
   pub readonly plan: Plan = Plan(),
   pub readonly fields: List<Field>,
 } where fields.size == field_count
+  // Each field's history starts from its own deck.
+  claim every index in 0..field_count { @fields[index].first_soil == first_soils[index] }
+  // Each field has had just one crop a year, so no crop's changes are skipped or made twice.
+  claim every field in @fields {
+    field.crops_sown() == if @phase == :planning { @year } else { @year + 1 }
+  }
+  // It's summer for just as long as something is growing, and no game ends early.
+  claim (@phase == :growing) == any field in @fields { field.planting is not none }
+  claim if @phase == :over { @year + 1 == 12 }
 
 pub fn Game.new(farm: FarmNumber) -> Game {
   Game { farm, fields: first_soils.map(first => Field(first)) }
@@ -89,12 +99,26 @@ pub fn Game.play(edit self, move: Move) {
   // A field is never swapped for another, and its past is never rewritten.
   claim every index in 0..field_count { @fields[index].continues(old @fields[index]) }
 
+  // Each field gets just what the move asks for, and otherwise stays as it was.
+  claim if (old self).allows(move) {
+    every index in 0..field_count { (old self).leads_to(move, index, @fields[index]) }
+  }
+
+  // The farm stays the same, and a year passes only when the player ends it.
+  claim @farm == old @farm
+  claim @year
+    == if move == :end_year and old @phase == :gathered {
+      min(old @year + 1, 11)
+    } else {
+      old @year
+    }
+
   if not @allows(move) { return }
   match move {
     :place(packet, index) => @plan.place(packet, index)
     :take_back(index) => @plan.take_back(index)
     :sow => @sow()
-    :draw(index) => @draw(index)
+    :draw(index) => @fields[index].draw(@next_position(index))
     :harvest(index) => @fields[index].harvest()
     :end_year => @end_year()
   }
@@ -102,24 +126,45 @@ pub fn Game.play(edit self, move: Move) {
   if @phase == :growing and @fields.all(field => field.planting is none) { @phase = :gathered }
 }
 
-fn Game.sow(edit self) {
-  for index in 0..field_count {
-    invariant every other in 0..field_count { @fields[other].continues(old @fields[other]) }
+// Whether `later` is what this move should make of the field at `index`.
+spec fn Game.leads_to(self, move: Move, index: FieldIndex, later: Field) -> Bool {
+  earlier = @fields[index]
+  match move {
+    :sow => @planned_for(index) is some(packet) and is_sowing(earlier, packet, later)
+    :draw(chosen) if chosen == index =>
+      @next_card(index) is some(card) and is_draw(earlier, card, later)
+    :harvest(chosen) if chosen == index => is_harvest(earlier, later)
+    else => identical(later, earlier)
+  }
+}
 
-    packet = @planned_for(index) else panic("a field has no packet")
-    @fields[index].sow(packet)
+fn Game.sow(edit self) {
+  proved require @allows(:sow)
+
+  packets = @offer().packets
+  for index in 0..field_count {
+    packet = @plan.packet_in(index) else panic("a field has no packet")
+    @fields[index].sow(packets[packet])
   }
 
   @plan = Plan()
   @phase = :growing
 }
 
-fn Game.draw(edit self, index: FieldIndex) {
+fn Game.next_position(self, index: FieldIndex) -> Size {
   pile_size = @fields[index].planting?.pile.size else panic("nothing is growing")
-  @fields[index].draw(calendar.next_position(@farm, @year, index, pile_size))
+  calendar.next_position(@farm, @year, index, pile_size)
+}
+
+// The card that the farm's luck picks, out of all those left in this field's pile.
+spec fn Game.next_card(self, index: FieldIndex) -> Card? {
+  pile = try @fields[index].planting?.pile
+  pile[calendar.next_position(@farm, @year, index, pile.size)]
 }
 
 fn Game.end_year(edit self) {
+  proved require @allows(:end_year)
+
   if Year.of(@year + 1) is some(next) {
     (@year, @phase) = (next, :planning)
   } else {
