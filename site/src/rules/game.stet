@@ -84,6 +84,18 @@ pub fn Game.safe_draws(self) -> List<Move> {
 }
 
 pub fn Game.allows(self, move: Move) -> Bool {
+  // The claims of `play` would hold if every move were refused, so these say that none is wrongly.
+  spec is_planned = every index in 0..field_count { @plan.packet_in(index) is not none }
+  claim if move is :place(_, _) | :take_back(_) { result == (@phase == :planning) }
+  claim if move == :sow { result == (@phase == :planning and is_planned) }
+  claim if move is :draw(index) | :harvest(index) {
+    result == (@phase == :growing and @fields[index].seasons.size == @year)
+  }
+
+  claim if move == :end_year {
+    result == (@phase != :over and every field in @fields { field.seasons.size == @year + 1 })
+  }
+
   match move {
     :place(_, _) | :take_back(_) => @phase == :planning
     :sow => @phase == :planning and @plan.empty_fields() == 0
@@ -104,14 +116,20 @@ pub fn Game.play(edit self, move: Move) {
     every index in 0..field_count { (old self).leads_to(move, index, @fields[index]) }
   }
 
-  // The farm stays the same, and a year passes only when the player ends it.
-  claim @farm == old @farm
-  claim @year
-    == if move == :end_year and old @phase == :gathered {
-      min(old @year + 1, 11)
-    } else {
-      old @year
+  // The plan has just the packets that the player put there this spring.
+  claim if (old self).allows(move) {
+    every index in 0..field_count {
+      @plan.packet_in(index) == (old self).planned_after(move, index)
     }
+  }
+
+  // A year passes only when the player ends it, and ending the twelfth ends the game.
+  spec is_year_ending = move == :end_year and old @phase == :gathered
+  claim @years_ended() == old @years_ended() + if is_year_ending { 1 } else { 0 }
+  claim @farm == old @farm
+
+  // A save may have been edited, so no move may crash the game, whenever it comes.
+  claim never panics
 
   if not @allows(move) { return }
   match move {
@@ -138,11 +156,27 @@ spec fn Game.leads_to(self, move: Move, index: FieldIndex, later: Field) -> Bool
   }
 }
 
+spec fn Game.planned_after(self, move: Move, index: FieldIndex) -> PacketIndex? {
+  match move {
+    :place(packet, chosen) => @plan.after_placing(packet, chosen, index)
+    :take_back(chosen) if chosen == index => none
+    :sow => none
+    else => @plan.packet_in(index)
+  }
+}
+
+spec fn Game.years_ended(self) -> Int {
+  if @phase == :over { @year + 1 } else { @year }
+}
+
 fn Game.sow(edit self) {
   proved require @allows(:sow)
 
   packets = @offer().packets
   for index in 0..field_count {
+    invariant every done in 0..index { (old self).leads_to(:sow, done, @fields[done]) }
+    invariant every rest in index..field_count { identical(@fields[rest], old @fields[rest]) }
+
     packet = @plan.packet_in(index) else panic("a field has no packet")
     @fields[index].sow(packets[packet])
   }

@@ -20,9 +20,23 @@ pub fn Plan.empty_fields(self) -> Int { @packets.count(packet => packet is none)
 // A packet that comes from another field trades places with the one that's here.
 pub fn Plan.place(edit self, packet: PacketIndex, field: FieldIndex) {
   claim @packet_in(field) == packet
+  claim every other in 0..field_count {
+    @packet_in(other) == (old self).after_placing(packet, field, other)
+  }
 
   if @field_of(packet) is some(from) { @packets[from] = @packets[field] }
   @packets[field] = packet
+}
+
+// The packet that `other` should have once this packet has been put in `field`.
+pub spec fn Plan.after_placing(
+  self,
+  packet: PacketIndex,
+  field: FieldIndex,
+  other: FieldIndex,
+) -> PacketIndex? {
+  if other == field { return packet }
+  if @packet_in(other) == packet { @packet_in(field) } else { @packet_in(other) }
 }
 
 pub fn Plan.take_back(edit self, field: FieldIndex) { @packets[field] = none }
