@@ -75,12 +75,29 @@ pub fn Game.bushels_in(self, year: Year) -> Int {
 
 // A draw for each field in which there's still something to gain and no risk of ruin.
 pub fn Game.safe_draws(self) -> List<Move> {
+  claim every move in result { move is :draw(index) and @is_safe_to_draw(index) }
+  claim every index in 0..field_count {
+    spec has_nutrient = @fields[index].planting?.pile.has(:nutrient) == true
+    result.has(:draw(index)) == (@is_safe_to_draw(index) and has_nutrient)
+  }
+
+  // A field's first draw may be a bite, so a second wouldn't be safe.
+  claim every later in 0..result.size {
+    every earlier in 0..later { result[earlier] != result[later] }
+  }
+
   var draws = List<Move>()
   for index, field in @fields {
     if field.planting?.has_safe_draw() == true { draws.push(:draw(index)) }
   }
 
   draws
+}
+
+// Whether a crop is growing here that no card in its pile would ruin.
+pub spec fn Game.is_safe_to_draw(self, index: FieldIndex) -> Bool {
+  @fields[index].planting is some(growing)
+    and every card in growing.pile { not growing.would_ruin(card) }
 }
 
 pub fn Game.allows(self, move: Move) -> Bool {
