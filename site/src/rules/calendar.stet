@@ -33,13 +33,27 @@ pub fn offer_for(farm: FarmNumber, year: Year) -> Offer {
 }
 
 // The position in a pile of the next card to be drawn. Each draw has a random stream of its own, so
-// neither a reload nor the order in which the fields are played can change it. The first streams
-// belong to the offers, and a pile is never empty, so they aren't used again here.
+// neither a reload nor the order in which the fields are played can change it.
 pub fn next_position(farm: FarmNumber, year: Year, field: FieldIndex, pile_size: Size) -> Size {
   require pile_size > 0
+  claim result < pile_size
 
-  var rng = random.stream(farm, (pile_size * field_count + field) * year_count + year)
+  var rng = random.stream(farm, draw_stream(year, field, pile_size))
   rng.below(pile_size)
+}
+
+fn draw_stream(year: Year, field: FieldIndex, pile_size: Size) -> Int {
+  proved require pile_size > 0
+
+  // The first streams belong to the offers.
+  claim result >= year_count
+
+  // No two draws share a stream, since its number says which draw it's for.
+  claim result % year_count == year
+  claim result / year_count % field_count == field
+  claim result / year_count / field_count == pile_size
+
+  (pile_size * field_count + field) * year_count + year
 }
 
 test "each year offers five packets, with clover, and favors a crop" (
