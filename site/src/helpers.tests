@@ -16,16 +16,18 @@ pub fn plant(tab: BrowserTab, packet: Int, field: Int) {
   tab.click(css("#field-{field} .slot"))
 }
 
-// Puts the first four packets in the four fields, and sows them. It picks them by the keyboard,
+// Puts these packets in the four fields, and sows them. It picks them by the keyboard,
 // since a click might begin a drag, and that moves a test to the slower, real browser.
-pub fn sow_in_order(tab: BrowserTab) {
-  for index in 0..4 {
-    tab.press_in(css("#packet-{index}"), "enter")
-    tab.click(css("#field-{index} .slot"))
+pub fn sow(tab: BrowserTab, packets: [Int]) {
+  for field, packet in packets {
+    tab.press_in(css("#packet-{packet}"), "enter")
+    tab.click(css("#field-{field} .slot"))
   }
 
   tab.click("Sow the fields")
 }
+
+pub fn sow_in_order(tab: BrowserTab) { sow(tab, [0, 1, 2, 3]) }
 
 pub fn draw(tab: BrowserTab, field: Int, cards: Int) {
   for _ in 0..cards { tab.click(css("#field-{field} .draw")) }

@@ -72,10 +72,30 @@ pub fn bushels(count: Int) -> Text { count.with_noun("bushel", "bushels") }
 
 // A percentage that had to be rounded says so.
 pub fn percent(risk: Risk) -> Text {
-  nearest = (200 * risk.ruinous + risk.remaining) / (2 * risk.remaining)
+  nearest = nearest_percent(risk)
   if nearest * risk.remaining == 100 * risk.ruinous { "{nearest}%" } else { "≈ {nearest}%" }
+}
+
+fn nearest_percent(risk: Risk) -> Int {
+  require 0 <= risk.ruinous <= risk.remaining and risk.remaining > 0
+
+  // It's within half a point of the exact share.
+  claim 2 * (result * risk.remaining - 100 * risk.ruinous).abs() <= risk.remaining
+
+  (200 * risk.ruinous + risk.remaining) / (2 * risk.remaining)
 }
 
 expect percent(Risk { ruinous: 1, remaining: 4 }) == "25%"
 expect percent(Risk { ruinous: 1, remaining: 3 }) == "≈ 33%"
 expect percent(Risk { ruinous: 2, remaining: 3 }) == "≈ 67%"
+
+test "a rounded risk is marked, and never looks like none or a certainty" {
+  for remaining in 1..=80 {
+    for ruinous in 0..=remaining {
+      shown = percent(Risk { ruinous, remaining })
+      expect (shown == "0%", shown == "100%") == (ruinous == 0, ruinous == remaining)
+      expect shown != "≈ 0%" and shown != "≈ 100%"
+      expect shown.starts_with("≈") == (100 * ruinous % remaining != 0)
+    }
+  }
+}
