@@ -26,33 +26,45 @@ The brief left these open, so they were decided here:
 
 ## The rules that it keeps
 
+The page makes every move through `Game.play`, and the proofs cover any move in any game.
+
 **A field's deck changes only by what's printed on its crops.** These are proved:
 
 - Sowing and clearing change the count of each kind of card by just what `Crop.printed` gives, stopping at zero.
 - Each deck in a field's history follows from the one before in that way, and no move rewrites that history.
+- Each field has just one crop a year, so no crop's changes are skipped or made twice.
+- A field is sown with the packet that was planned for it. A draw or a harvest leaves the other fields as they were, and planning or ending a year changes no field.
 - Drawing never makes or loses a card.
 - Wheat leaves fewer nutrients if there were any, and clover leaves more. A crop that follows itself faces more of its own pest than it did the year before.
 
 **The risk is the exact share of the remaining cards that would ruin this crop, and other crops' pests never count.** These are proved:
 
-- The risk is a count out of all the cards left, and a draw ruins the crop just when its card is one of those counted. So a draw at no risk never ruins a crop.
-- Only the crop's own pests are counted. Drawing another crop's pest doesn't bite, ruin or change the harvest.
+- The risk is a count out of all the cards left. A draw takes one of those cards, and ends the crop just when that card was counted. Otherwise the crop is still growing, with all that it had drawn, including any bite.
+- Only the crop's own pests are counted. After another crop's pest, the crop is still growing, is worth the same, and has as many cards to fear as before, in a pile that's one smaller.
+- A crop is lost only to a second of its own pest, drawn from its own field at a risk above zero.
+- A whole round of `Game.safe_draws`, which is behind "Draw while it's safe", leaves every crop growing. It draws once in each field that has no risk and a nutrient left, and in no other.
 
-It's also proved that a harvest adds just what the crop was worth, and that a plan never has one packet in two fields.
+These are proved too:
 
-**Everything else is only tested,** including all that the page shows:
+- A harvest adds just what the crop was worth, given that the field's total fits in an Int.
+- A plan holds just the packets that were placed that spring, and never one packet in two fields.
+- Each move is allowed just in its season. A year ends only by the player's move, once all four crops are in or lost, and the twelfth ends the game.
+- A move that isn't allowed changes nothing, and no move makes `Game.play` panic.
 
-- That the packets' words and the displayed risk match those rules. site/src/audit.tests plays twelve years, and checks each deck and risk using only the words on the page.
-- That each card is about as likely to be drawn as another.
-- What a crop is worth, the order of the seasons, the offers, the totals, the charts and the ledger.
+**The proofs stop at the rules.** They don't say that a button makes the right move, that the page shows what the rules worked out, or that the random numbers are good. Those are only tested, as is everything else:
+
+- **That the packets' words, the decks and the displayed risk match the rules.** site/src/audit.tests plays three farms for twelve years each, and checks all four fields after every draw or harvest that it clicks, using only what's on the page. Between them, they sow all five packets and all six crops, use the safe draws, and reach a pile's last card and the largest deck. The percentage is proved to be within half a point of the exact share, but its text and its "≈" are only tested.
+- **That the draws are fair,** which is what makes the risk a true chance. site/src/rules/fairness.tests counts single draws from piles of 1 to 80 cards, runs of draws from one pile, and pairs from different fields, years and farms. It also compares the ruins in 150 games with their risks. Such counts could miss a slight bias. What's proved is that a draw takes the card at `next_position`, and that `draw_stream` gives each draw a number that no other draw or offer has.
+- **That moves chosen for an out-of-date risk are dropped,** including a round of safe draws, if another tab has moved.
+- The figures in `Crop.printed`, what a crop is worth, the offers, the totals, the charts and the ledger.
 - The forecast of a crop's average yield, which is compared with trying every draw on small decks.
-- The neighbors, saving, two tabs at once, links, keys and dragging.
+- The neighbors, saving and replaying, links, keys and dragging.
 
 ## The code
 
 | In site/src | |
 |-|-|
-| rules/ | The game as plain values, with its claims. Start with crops, soil and planting |
+| rules/ | The game as plain values, with its claims. Start with crops, soil and planting. promises.stet has the harms that no move may do |
 | session.stet | The state. A save is the farm's number and its moves, so changing a crop or the offers changes games that are already saved |
 | views/, art/ | The page, and its SVG drawings |
 
