@@ -74,6 +74,28 @@ test "safe draws take no risk in a field where another tab has just drawn a pest
   expect tab.texts(css(".harvest")) == ["Harvest 6", "Harvest 12", "Harvest 8", "Harvest 2"]
 }
 
+test "a tab that's out of date asks before it erases the years that another has played" {
+  tab = open_as(:hal, years: 7)
+  seven_years = tab.stored(:local, "farm")
+  tab.store(:local, "farm", `{"farm": 10}`)
+  tab.store(:local, "farm", seven_years, is_heard: false)
+  tab.click("New farm")
+  expect tab.is_visible("You're in year 8, and this game will be lost.")
+  tab.click("Stay")
+  tab.reload()
+  expect tab.is_visible("Spring, year 8")
+}
+
+test "agreeing to leave one game doesn't erase another that has taken its place" {
+  tab = open_farm(3)
+  sow_in_order(tab)
+  tab.click("New farm")
+  other = open_as(:hal, years: 7)
+  tab.click("Leave")
+  expect other.is_visible("Spring, year 8")
+  expect tab.is_visible("You're in year 8, and this game will be lost.")
+}
+
 test "a save that can't be read gives a fresh game" {
   tab = open_tab("/")
   tab.store(:local, "farm", each("nonsense", `{"farm":10,"moves":[{"draw":9}]}`))
