@@ -12,6 +12,9 @@ import ./views/packets { SeedTray }
 import ./views/prompt { Prompt }
 import ./views/results { Results }
 
+// Every save goes through the function that first checks that this tab is up to date.
+claim never uses Storage.set except [session.play_together]
+
 task follow_link { sharing.follow_link() }
 
 view Page() {

@@ -96,6 +96,23 @@ test "agreeing to leave one game doesn't erase another that has taken its place"
   expect tab.is_visible("You're in year 8, and this game will be lost.")
 }
 
+test "whatever is done to a game that's out of date, the tab only catches up" {
+  (years, steps) = each(
+    (0, "New farm"),
+    (3, "New farm, Leave"),
+    (12, "Start a new farm"),
+    (12, "Try this farm again"),
+  )
+  tab = open_as(:tilly, years: each(1, 3, 11))
+  (newest, barn) = (tab.stored(:local, "farm"), tab.texts(css(".barn")))
+  stale = open_as(:hal, years: years)
+  stale.store(:local, "farm", newest, is_heard: false)
+  for step in steps.split_text(", ") { stale.click(step) }
+  expect stale.texts(css(".barn")) == barn
+  stale.reload()
+  expect stale.texts(css(".barn")) == barn
+}
+
 test "a save that can't be read gives a fresh game" {
   tab = open_tab("/")
   tab.store(:local, "farm", each("nonsense", `{"farm":10,"moves":[{"draw":9}]}`))
