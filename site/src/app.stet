@@ -13,7 +13,7 @@ import ./views/prompt { Prompt }
 import ./views/results { Results }
 
 // Every save goes through the function that first checks that this tab is up to date.
-claim never uses Storage.set except [session.play_together]
+claim never uses Storage.set except [session.save_over]
 
 task follow_link { sharing.follow_link() }
 

@@ -31,10 +31,18 @@ pub fn play(move: Move) {
 // Makes all of these moves, or none.
 fn play_together(moves: [Move]) {
   @held = none
-
-  // If another tab has just moved, these moves were chosen for risks that are out of date.
   shown = @saved.value
-  @saved.change(saved => if saved == shown { saved.moves.extend(moves) })
+  _ = save_over(shown, Saved { ..shown, moves: shown.moves + moves })
+}
+
+// If another tab has saved since `shown`, the player chose by risks or a farm that are out of date.
+// Then this only catches up, and returns false.
+fn save_over(shown: Saved, next: Saved) -> Bool {
+  @saved.change(saved => {
+    if saved != shown { return false }
+    saved = copy next
+    true
+  })
 }
 
 // Stops whatever was under way in a game that's about to be replaced.
@@ -46,20 +54,24 @@ fn interrupt() {
 pub action start_farm(farm: FarmNumber) {
   skip if running
 
-  if @game.is_under_way() {
-    detail = "You're in year {@game.year + 1}, and this game will be lost."
-    is_sure = await dialog.confirm(
-      "Leave this farm?",
-      detail: detail,
-      accept: "Leave",
-      decline: "Stay",
-      is_destructive: true,
-    )
-    if not is_sure { return }
-  }
-
   interrupt()
-  @saved.set(Saved { farm })
+
+  // A yes is only for the game that was asked about, so a newer one gets a question of its own.
+  loop {
+    shown = @saved.value
+    if @game.is_under_way() and not await agrees_to_leave() { return }
+    if save_over(shown, Saved { farm }) { return }
+  }
+}
+
+fn agrees_to_leave() -> Bool {
+  await dialog.confirm(
+    "Leave this farm?",
+    detail: "You're in year {@game.year + 1}, and this game will be lost.",
+    accept: "Leave",
+    decline: "Stay",
+    is_destructive: true,
+  )
 }
 
 pub fn hold(packet: PacketIndex?) { @held = packet }

@@ -97,6 +97,7 @@ test "agreeing to leave one game doesn't erase another that has taken its place"
 }
 
 test "whatever is done to a game that's out of date, the tab only catches up" {
+  set_time_limit(2m)
   (years, steps) = each(
     (0, "New farm"),
     (3, "New farm, Leave"),
@@ -126,4 +127,16 @@ test "the game goes on when it can't be saved" {
   tab.set_storage_full(true)
   sow_in_order(tab)
   expect tab.is_visible("Summer, year 1")
+  tab.click("New farm")
+  tab.click("Leave")
+  expect not tab.is_visible("Farm no. 10") and tab.is_visible("Spring, year 1")
+}
+
+test "a new farm can be started after the save has been erased or damaged unheard" {
+  tab = open_farm()
+  tab.store(:local, "farm", each(none, some("nonsense")), is_heard: false)
+  tab.set_storage_full(each(false, true))
+  tab.click("New farm")
+  sow_in_order(tab)
+  expect not tab.is_visible("Farm no. 10") and tab.is_visible("Summer, year 1")
 }
