@@ -19,6 +19,13 @@ test "a link asks before it replaces a game, and a link to the same farm carries
   expect tab.is_visible("Summer, year 1") and not tab.is_visible("Stay")
 }
 
+test "a link asks before it replaces a finished game's results" {
+  tab = open_as(:hal)
+  tab.visit("/?farm=42")
+  tab.click("Stay")
+  expect tab.is_visible("Farm no. 10") and tab.is_visible("Third in the valley")
+}
+
 test "a link to no farm says so, and there's still a game to play" {
   tab = open_tab("/?farm={each("", "0", "100000", "turnip")}")
   expect tab.is_visible("That link doesn't lead to a farm.") and tab.is_visible("Spring, year 1")
