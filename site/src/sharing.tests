@@ -1,5 +1,5 @@
-import test_tabs { open_tab }
-import ./helpers { open_as, open_farm, sow_in_order }
+import test_tabs { BrowserTab, open_tab }
+import ./helpers { open_as, open_farm, play_first_year, sow_in_order }
 
 with test_tabs
 
@@ -24,6 +24,34 @@ test "a link asks before it replaces a finished game's results" {
   tab.visit("/?farm=42")
   tab.click("Stay")
   expect tab.is_visible("Farm no. 10") and tab.is_visible("Third in the valley")
+}
+
+type Progress = one_packet | summer | autumn | second_spring | finished
+
+fn Progress.open(self) -> BrowserTab {
+  tab = match self {
+    :one_packet => open_farm(moves: [:place(4, 3)])
+    :summer | :autumn => open_farm()
+    :second_spring => open_as(:hal, years: 1)
+    :finished => open_as(:hal)
+  }
+
+  if self == :summer { sow_in_order(tab) }
+  if self == :autumn { play_first_year(tab) }
+  tab
+}
+
+test "from the first packet on, a link or New farm erases a game just when the player agrees" {
+  set_time_limit(2m)
+  tab = Progress.all[each(0..Progress.all.size)].open()
+  saved = tab.stored(:local, "farm")
+  is_by_link = each(true, false)
+  for answer in ["Stay", "Leave"] {
+    if is_by_link { tab.visit("/?farm=42") } else { tab.click("New farm") }
+    expect tab.stored(:local, "farm") == saved
+    tab.click(answer)
+    expect tab.is_visible("Farm no. 10") == (answer == "Stay")
+  }
 }
 
 test "a link to no farm says so, and there's still a game to play" {
