@@ -59,19 +59,30 @@ pub action start_farm(farm: FarmNumber) {
   // A yes is only for the game that was asked about, so a newer one gets a question of its own.
   loop {
     shown = @saved.value
-    if @game.is_under_way() and not await agrees_to_leave() { return }
+    if @game.is_begun() and not await agrees_to_leave() { return }
     if save_over(shown, Saved { farm }) { return }
   }
 }
 
 fn agrees_to_leave() -> Bool {
+  detail = if @game.phase == :over {
+    "Your results and charts will be lost."
+  } else {
+    "You're in year {@game.year + 1}, and this game will be lost."
+  }
+
   await dialog.confirm(
     "Leave this farm?",
-    detail: "You're in year {@game.year + 1}, and this game will be lost.",
+    detail: detail,
     accept: "Leave",
     decline: "Stay",
     is_destructive: true,
   )
+}
+
+// The results' own buttons need no question, since the player is looking at what will go.
+pub fn play_again(farm: FarmNumber) {
+  if @game.phase == :over { _ = save_over(@saved.value, Saved { farm }) }
 }
 
 pub fn hold(packet: PacketIndex?) { @held = packet }

@@ -22,6 +22,7 @@ test "a link asks before it replaces a game, and a link to the same farm carries
 test "a link asks before it replaces a finished game's results" {
   tab = open_as(:hal)
   tab.visit("/?farm=42")
+  expect tab.is_visible("Your results and charts will be lost.")
   tab.click("Stay")
   expect tab.is_visible("Farm no. 10") and tab.is_visible("Third in the valley")
 }

@@ -55,7 +55,7 @@ pub fn Game.replay(farm: FarmNumber, moves: [Move]) -> Game {
   game
 }
 
-pub fn Game.is_under_way(self) -> Bool { @phase != :over and (@year > 0 or @phase != :planning) }
+pub fn Game.is_begun(self) -> Bool { self != Game(@farm) }
 
 pub fn Game.offer(self) -> Offer { calendar.offer_for(@farm, @year) }
 

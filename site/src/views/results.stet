@@ -30,10 +30,10 @@ pub view Results(game: Game) {
       <h2>{words.bushels(game.bushels())}</h2>
       <p class="summary">{summary(game)}</p>
       <div class="row again">
-        <button class="next" on.click={session.start_farm(session.random_farm())}>
+        <button class="next" on.click={session.play_again(session.random_farm())}>
           "Start a new farm"
         </button>
-        <button on.click={session.start_farm(game.farm)}>"Try this farm again"</button>
+        <button on.click={session.play_again(game.farm)}>"Try this farm again"</button>
         <button on.click={sharing.copy_challenge()}>"Challenge a friend"</button>
       </div>
     </div>
