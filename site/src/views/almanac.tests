@@ -1,4 +1,4 @@
-import test_tabs { css, wait }
+import test_tabs { css, role, wait }
 import ../helpers { open_farm, play_first_year }
 
 with test_tabs
@@ -26,6 +26,20 @@ test "the charts show a year that was worked out by hand" {
   tab.hover(css("#chart-1 .year"))
   wait(1s)
   expect tab.is_visible("Year 1, pumpkins: ruined. It left 5 nutrients, 5 weeds, 3 snails.")
+}
+
+test "the keyboard can find out which pests a year left" {
+  tab = open_farm()
+  play_first_year(tab)
+  tab.press_in("Almanac", "enter")
+  var tips = List<Text>()
+  for _ in 0..6 {
+    tab.press("tab")
+    wait(1s)
+    tips.append(tab.texts(role(:tooltip)))
+  }
+
+  expect tips.has("Year 1, pumpkins: ruined. It left 5 nutrients, 5 weeds, 3 snails.")
 }
 
 test "the ledger has the same figures" {
