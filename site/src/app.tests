@@ -1,5 +1,5 @@
-import test_tabs { css, open_tab }
-import ./helpers { open_as, open_farm, sow_in_order }
+import test_tabs { BrowserTab, css, open_tab }
+import ./helpers { harvest_all, open_as, open_farm, sow_in_order }
 
 with test_tabs
 
@@ -25,6 +25,29 @@ test "planning, drawing and the results all fit a phone" {
   finished = open_as(:mabel)
   finished.resize(360, 740)
   expect not finished.overflows_horizontally(css("html"))
+}
+
+test "on every screen, whatever has a tooltip can be reached by Tab" {
+  set_time_limit(120s)
+  tab = open_farm()
+  check_tooltips(tab)
+  sow_in_order(tab)
+  check_tooltips(tab)
+  harvest_all(tab)
+  check_tooltips(tab)
+  for book in ["Rules", "Almanac"] {
+    tab.click(book)
+    check_tooltips(tab)
+    tab.click("Close")
+  }
+
+  check_tooltips(open_as(:hal))
+}
+
+fn check_tooltips(tab: BrowserTab) {
+  reachable = tab.count(css("button[data-tip], [data-tip][tabindex='0']"))
+  expect reachable == tab.count(css("[data-tip]"))
+  expect reachable > 0
 }
 
 test "clicking at random breaks nothing" {
