@@ -16,7 +16,7 @@ text { fill: var(--muted-foreground); font-size: 10.5px; text-anchor: middle }
 
 .bar, .layer { fill: var(--tone) }
 .band { fill: var(--foreground); opacity: 0 }
-.year:hover .band { opacity: 0.08 }
+.year:hover .band, .year:focus-visible .band { opacity: 0.08 }
 
 @media (max-width: 560px) {
   text { font-size: 13px }

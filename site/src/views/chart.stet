@@ -34,11 +34,7 @@ fn year_x(year: Int) -> Int { 46 + year * 33 }
 pub view FieldChart(name: Str, field: Field, scale: Scale) {
   live soils = field.soils()
 
-  <svg
-    viewBox="0 0 460 252"
-    role="img"
-    aria-label="Yields and soil of {name}. The ledger has the same figures."
-  >
+  <svg viewBox="0 0 460 252" role="group" aria-label="Yields and soil of {name}">
     <AxisTitle title="Bushels" y={yield_floor - yield_height / 2.0}/>
     <AxisTitle title="Cards in the soil" y={soil_floor - soil_height / 2.0}/>
     for half in 0..=2 {
@@ -80,8 +76,16 @@ view GridLine(value: Int, y: F64) {
 
 view Yield(year: Int, season: Season, scale: Scale) {
   live top = scale.yield_y(season.grown.bushels())
+  live description = describe(year, season)
 
-  <g class="year" transform="translate({year_x(year)} 0)" data-tip={describe(year, season)}>
+  <g
+    class="year"
+    transform="translate({year_x(year)} 0)"
+    role="img"
+    tabindex="0"
+    aria-label={@description}
+    data-tip={@description}
+  >
     <rect class="band" x="-16" y="4" width="32" height={soil_floor - 4.0} rx="4"/>
     <rect
       class="bar"

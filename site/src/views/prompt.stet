@@ -38,6 +38,7 @@ view ComingSeed(offer: Offer) {
       <svg
         viewBox="-7 -6 54 54"
         role="img"
+        tabindex="0"
         aria-label={name}
         data-tip={name}
         data-tone={packet.crop}
