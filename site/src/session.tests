@@ -1,4 +1,4 @@
-import test_tabs { BrowserTab, css, open_tab, wait }
+import test_tabs { BrowserTab, css, open_blank_tab, open_tab, wait }
 import ./helpers { draw, open_as, open_farm, sow_in_order }
 
 with test_tabs
@@ -120,6 +120,13 @@ test "a save that can't be read gives a fresh game" {
   tab.reload()
   sow_in_order(tab)
   expect tab.is_visible("Summer, year 1")
+}
+
+test "a save that can't be read isn't passed over in silence" {
+  tab = open_blank_tab()
+  tab.store(:local, "farm", `{"farm":10,"moves":[{"place":[0,`)
+  tab.visit("/")
+  expect tab.is_visible("Your saved game couldn't be read, so this is a new farm.")
 }
 
 test "the game goes on when it can't be saved" {
