@@ -129,6 +129,22 @@ test "a save that can't be read isn't passed over in silence" {
   expect tab.is_visible("Your saved game couldn't be read, so this is a new farm.")
 }
 
+test "the player is warned just when a save can't be read, however the page comes to it" {
+  (text, is_readable) = each(
+    (`{"farm":10,"moves":["sow"]}`, true),
+    (`{"farm":10,"moves":["plough"]}`, false),
+    (`{"farm":10,"moves":[{"draw":9}]}`, false),
+    (`{"farm":0}`, false),
+    ("nonsense", false),
+  )
+  tab = open_blank_tab()
+  address = each(some("/"), some("/?farm=42"), none)
+  if address is none { tab.visit("/") }
+  tab.store(:local, "farm", text)
+  if address is some(path) { tab.visit(path) }
+  expect tab.has_text(css("body"), "couldn't be read") == not is_readable
+}
+
 test "the game goes on when it can't be saved" {
   tab = open_farm()
   tab.set_storage_full(true)
