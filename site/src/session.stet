@@ -22,6 +22,12 @@ pub live held_packet = @held.map(index => @game.offer().packets[index])
 pub live can_advance =
   @game.allows(:sow) or @game.allows(:end_year) or not @game.safe_draws().is_empty()
 
+task warn_of_unreadable_save {
+  run while @saved.is_unreadable
+
+  toasts.show("Your saved game couldn't be read, so this is a new farm.", kind: :warning)
+}
+
 pub fn random_farm() -> FarmNumber { 1 + Random.below(calendar.max_farm_number) }
 
 pub fn play(move: Move) {
