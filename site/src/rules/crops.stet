@@ -21,6 +21,8 @@ pub type Role = nutrient | weed | own_pest | other_pest
 pub type Stage = sowing | clearing
 
 pub fn Crop.role_of(self, card: Card) -> Role {
+  claim (result == :nutrient) == (card == :nutrient)
+  claim (result == :weed) == (card == :weed)
   claim (result == :own_pest) == (card == :pest(self))
 
   match card {

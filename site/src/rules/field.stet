@@ -31,7 +31,16 @@ pub fn Field.new(first_soil: Soil) -> Field { Field { first_soil, seasons: [], p
 pub fn Field.soil(self) -> Soil { latest_soil(@first_soil, @seasons) }
 
 // The deck at the start, and then after each year.
-pub fn Field.soils(self) -> List<Soil> { [@first_soil] + @seasons.map(season => season.soil) }
+pub fn Field.soils(self) -> List<Soil> {
+  claim result.size == @seasons.size + 1 and result[0] == @first_soil
+  claim every year, season in @seasons {
+    result[year + 1] == result[year].after_year_of(season.crop())
+  }
+
+  claim result.last() == @soil()
+
+  [@first_soil] + @seasons.map(season => season.soil)
+}
 
 pub fn Field.bushels(self) -> Int { @seasons.sum(season => season.grown.bushels()) }
 

@@ -46,10 +46,15 @@ pub type Game {
   claim if @phase == :over { @year + 1 == 12 }
 
 pub fn Game.new(farm: FarmNumber) -> Game {
+  claim result.farm == farm and result.year == 0 and result.phase == :planning
+  claim every index in 0..field_count { result.plan.packet_in(index) is none }
+
   Game { farm, fields: first_soils.map(first => Field(first)) }
 }
 
 pub fn Game.replay(farm: FarmNumber, moves: [Move]) -> Game {
+  claim result.farm == farm
+
   var game = Game(farm)
   for move in moves { game.play(move) }
   game

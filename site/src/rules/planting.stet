@@ -52,8 +52,21 @@ pub fn Planting.tally(self) -> Int { @drawn.sum(card => @packet.worth(card)) }
 pub fn Planting.bushels(self) -> Int {
   claim result >= 0
   claim if @is_ruined() { result == 0 }
+  spec per_nutrient = @packet.crop.per_nutrient + if @packet.is_favored { 1 } else { 0 }
+  spec gained = copies(@drawn, :nutrient) * per_nutrient
+  spec lost = copies(@drawn, :weed) * @packet.crop.per_weed
+  claim if not @is_ruined() { result == max(0, gained - lost) }
 
+  proof adds_up_by_kind(@packet, @drawn)
   if @is_ruined() { 0 } else { max(0, @tally()) }
+}
+
+proof fn adds_up_by_kind(packet: Packet, cards: [Card]) {
+  spec from_nutrients = copies(cards, :nutrient) * packet.worth(:nutrient)
+  spec from_weeds = copies(cards, :weed) * packet.worth(:weed)
+  claim cards.sum(card => packet.worth(card)) == from_nutrients + from_weeds
+
+  if cards.size > 0 { adds_up_by_kind(packet, cards[..cards.size - 1]) }
 }
 
 pub fn Planting.would_ruin(self, card: Card) -> Bool {
