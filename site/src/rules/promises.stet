@@ -59,4 +59,15 @@ pub fn other_pests_do_no_harm(earlier: Game, index: FieldIndex) -> Bool {
     and now.risk().ruinous == shown.risk().ruinous
 }
 
+// A harvest adds just what was on offer to its field's total, and nothing else changes that total.
+pub fn only_a_harvest_adds_bushels(earlier: Game, move: Move, index: FieldIndex) -> Bool {
+  claim result
+
+  on_offer = earlier.fields[index].planting?.bushels() else 0
+  var game = copy earlier
+  game.play(move)
+  gained = game.fields[index].bushels() - earlier.fields[index].bushels()
+  gained == if move == :harvest(index) { on_offer } else { 0 }
+}
+
 fn is_growing(game: Game, index: FieldIndex) -> Bool { game.fields[index].planting is not none }
