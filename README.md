@@ -8,6 +8,16 @@ A deck-building farm in a web page. Each field is its own deck of nutrients, wee
 
 It's written in Stet, whose pages are experimental. It has only been tried in Chromium.
 
+## Questions for the owner
+
+The brief doesn't settle these.
+
+1. **Should Draw pause after a bite?** Every click counts, so one that was aimed at "Risk 0" can land just after "Draw while it's safe" has turned up a pest, and ruin the crop. A short pause would prevent that, but would drop some of a quick player's clicks.
+2. **Should "safe" also mean "worth drawing"?** It only means that the crop can't be ruined, so safe draws can turn up weeds and lower a harvest. A double click on "Sow the fields" starts them too. They could stop where the forecast says to, which would give away the best play.
+3. **Should only a repeat breed pests?** Every sowing adds two, and a repeat finds last year's still there. If a first sowing added none, a crop could have no risk at all.
+4. **Must a save outlast a crash?** A browser that's killed can lose up to a minute of moves, and of two tabs that move within a few milliseconds, one loses its move. Stet has stores that guard against each, but existing saves would have to be moved.
+5. **Must a save outlast a change of the rules?** A save is the farm's number and its moves, so changing a crop or the offers changes games that are already saved. To prevent that, the first such change would have to put a version in the save.
+
 ## How to play
 
 1. **Spring.** Click or drag four of the five seed packets into the fields, and sow them. Sowing a crop adds two of its own pest.
@@ -23,6 +33,8 @@ The brief left these open, so they were decided here:
 - A removal takes as many cards as there are, and a harvest is never below zero.
 - Repeating needs no rule of its own. Last year's pests are still there when the next two are sown.
 - Clover is offered every year, and one offered crop has a good year, worth a bushel more per nutrient.
+- A link or New farm asks before it erases a game, from its first packet to its results. The two buttons on the results start a farm without asking.
+- A first visit's farm is saved at the first move, so until then a reload deals another. If a save can't be read, the page says so and deals a new farm.
 
 ## The rules that it keeps
 
@@ -31,7 +43,7 @@ The page makes every move through `Game.play`, and the proofs cover any move in 
 **A field's deck changes only by what's printed on its crops.** These are proved:
 
 - Sowing and clearing change the count of each kind of card by just what `Crop.printed` gives, stopping at zero.
-- Each deck in a field's history follows from the one before in that way, and no move rewrites that history.
+- Each deck in a field's history, which `Field.soils` gives to the chart, follows from the one before in that way. No move rewrites that history.
 - Each field has just one crop a year, so no crop's changes are skipped or made twice.
 - A field is sown with the packet that was planned for it. A draw or a harvest leaves the other fields as they were, and planning or ending a year changes no field.
 - Drawing never makes or loses a card.
@@ -46,7 +58,9 @@ The page makes every move through `Game.play`, and the proofs cover any move in 
 
 These are proved too:
 
-- A harvest adds just what the crop was worth, given that the field's total fits in an Int.
+- A crop is worth its nutrients less its weeds, at its crop's rates and with any good year's bonus. It's never worth less than nothing, and a ruined crop is worth nothing.
+- A harvest adds just that to its field's total, and no other move changes the total. This assumes that the total fits in an Int, and twelve years can't bring it to 4,000.
+- A new game starts in the first spring of the farm that was asked for, with nothing planned.
 - A plan holds just the packets that were placed that spring, and never one packet in two fields.
 - Each move is allowed just in its season. A year ends only by the player's move, once all four crops are in or lost, and the twelfth ends the game.
 - A move that isn't allowed changes nothing, and no move makes `Game.play` panic.
@@ -55,17 +69,18 @@ These are proved too:
 
 - **That the packets' words, the decks and the displayed risk match the rules.** site/src/audit.tests plays three farms for twelve years each, and checks all four fields after every draw or harvest that it clicks, using only what's on the page. Between them, they sow all five packets and all six crops, use the safe draws, and reach a pile's last card and the largest deck. The percentage is proved to be within half a point of the exact share, but its text and its "≈" are only tested.
 - **That the draws are fair,** which is what makes the risk a true chance. site/src/rules/fairness.tests counts single draws from piles of 1 to 80 cards, runs of draws from one pile, and pairs from different fields, years and farms. It also compares the ruins in 150 games with their risks. Such counts could miss a slight bias. What's proved is that a draw takes the card at `next_position`, and that `draw_stream` gives each draw a number that no other draw or offer has.
-- **That moves chosen for an out-of-date risk are dropped,** including a round of safe draws, if another tab has moved.
-- The figures in `Crop.printed`, what a crop is worth, the offers, the totals, the charts and the ledger.
+- **That a tab which is out of date only catches up.** Its moves are dropped, including a round of safe draws, and it erases no game that it hasn't shown. The compiler checks that nothing saves but `save_over`, which makes that comparison.
+- **That a link or New farm asks before it erases a game.**
+- The figures in `Crop.printed`, each crop's rates, the offers, the totals, the charts and the ledger.
 - The forecast of a crop's average yield, which is compared with trying every draw on small decks.
-- The neighbors, saving and replaying, links, keys and dragging.
+- The neighbors, saving and replaying, links, keys, dragging, and that Tab reaches each tooltip.
 
 ## The code
 
 | In site/src | |
 |-|-|
 | rules/ | The game as plain values, with its claims. Start with crops, soil and planting. promises.stet has the harms that no move may do |
-| session.stet | The state. A save is the farm's number and its moves, so changing a crop or the offers changes games that are already saved |
+| session.stet | The state, and how it's saved |
 | views/, art/ | The page, and its SVG drawings |
 
 The page uses Stet's look, icons, dialog, tabs, toasts, tooltips, shortcuts, data_table and sortable/dragging. It leaves out sortable's lists and boards, since a packet goes into a slot that holds one and isn't put in order. It leaves out the shortcuts' help sheet too, which would list each field's keys on separate rows, and only for the current season.
