@@ -1,0 +1,36 @@
+// An earlier version of the page stored the files in old_saves/, so never write them again.
+import test_tabs { BrowserTab, css, open_blank_tab }
+
+with test_tabs
+
+// Each year was sown in order, drawn until each field's first bite, and harvested.
+const farm_10: Str = embed "old_saves/farm_10.json"
+const farm_99999: Str = embed "old_saves/farm_99999.json"
+
+fn reopen(save: Str) -> BrowserTab {
+  tab = open_blank_tab()
+  tab.store(:local, "farm", save)
+  tab.visit("/")
+  tab
+}
+
+test "a finished game that an earlier version saved reopens with the same results" {
+  set_time_limit(2m)
+  (save, fields, total) = each((farm_10, [6, 15, 27, 16], 64), (farm_99999, [54, 21, 45, 73], 193))
+  tab = reopen(save)
+  expect tab.texts(css("figcaption span")) == fields.map(bushels => "{bushels} bushels")
+  expect tab.texts(css(".verdict h2")) == ["{total} bushels"]
+}
+
+test "a summer that an earlier version saved reopens with its crops and cards, and can go on" {
+  tab = reopen(
+    `{"farm":10,"moves":[{"place":[4,0]},{"take_back":0},{"place":[0,1]},{"place":[1,0]},`
+      + `{"place":[0,0]},{"place":[2,2]},{"place":[3,3]},"sow",{"draw":1},{"draw":1},{"draw":1},`
+      + `{"draw":2},{"harvest":2},{"draw":3}]}`
+  )
+  expect tab.texts(css(".crop strong")) == ["Wheat", "Pumpkins", "Potatoes"]
+  expect tab.texts(css(".drawn small")) == ["+6", "+6", "bite", "+4", "−1"]
+  expect tab.texts(css(".barn strong")) == ["4"]
+  tab.click("Draw from Oak Field")
+  expect tab.is_visible("The snails got the pumpkins.")
+}
