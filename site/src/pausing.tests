@@ -1,6 +1,7 @@
 // Draw pauses after an automatic draw's bite. views/growing.tests lists farm 10's cards.
-import test_tabs { BrowserTab, css, wait }
+import test_tabs { BrowserTab, css, open_tab, wait }
 import ./helpers { open_farm, sow_in_order }
+import ./rules/calendar { FarmNumber, FieldIndex }
 
 with test_tabs
 
@@ -53,4 +54,72 @@ test "a bite from the player's own Draw brings no pause" {
 
   expect cards_drawn(tab, 1) == "nutrient nutrient snail snail"
   expect tab.is_visible("The snails got the pumpkins.")
+}
+
+type Way = click | digit | enter
+type Step = draw(FieldIndex) | harvest(FieldIndex) | draw_safely | reload | change_tab | watch
+
+fn press_draw(tab: BrowserTab, field: FieldIndex, way: Way) {
+  match way {
+    :click => tab.click(css("#field-{field} .draw"))
+    :digit => tab.press("{field + 1}")
+    :enter => tab.press_in(css("#field-{field} .draw"), "enter")
+  }
+}
+
+// A player who times the pauses by what the page shows.
+type Watcher { bites: [Int; 4] = [0; 4], time_left: [Duration; 4] = [0s; 4] }
+
+fn bites_shown(tab: BrowserTab, field: FieldIndex) -> Int {
+  tab.count(css("#field-{field} [data-role=own_pest]"))
+}
+
+// A bite that the player didn't draw is an automatic one.
+fn Watcher.look(edit self, tab: BrowserTab) {
+  for field in 0..4 {
+    bites = bites_shown(tab, field)
+    if bites > @bites[field] { @time_left[field] = 700ms }
+    @bites[field] = bites
+  }
+}
+
+fn Watcher.draw(edit self, tab: BrowserTab, field: FieldIndex, way: Way) {
+  button = css("#field-{field} .draw")
+  if tab.count(button) == 0 { return }
+  (earlier, looked_paused) = (cards_drawn(tab, field), tab.is_disabled(button))
+  press_draw(tab, field, way)
+  is_paused = @time_left[field] > 0s
+  expect (cards_drawn(tab, field) == earlier) == is_paused
+  expect looked_paused == is_paused
+  @bites[field] = bites_shown(tab, field)
+}
+
+test "in any tab, a Draw is dropped just when it's within 0.7 seconds of an automatic bite there" (
+  farm: FarmNumber,
+  steps: [(Step, Way); 16],
+) {
+  set_time_limit(5m)
+  var tab = open_farm(farm, [:place(0, 0), :place(1, 1), :place(2, 2), :place(3, 3), :sow])
+  var other = open_tab("/"), watcher = Watcher {}
+  tab.press("s")
+  for (step, way) in steps {
+    watcher.look(tab)
+    match step {
+      :draw(field) => watcher.draw(tab, field, way)
+      :harvest(field) => tab.press(["q", "w", "e", "r"][field])
+      :draw_safely => if tab.count(css(".draw")) > 0 { tab.press("s") }
+      :reload => tab.reload()
+      :change_tab => (tab, other) = (other, tab)
+      :watch => {}
+    }
+
+    watcher.look(tab)
+    for field in 0..4 {
+      if watcher.time_left[field] > 0s { watcher.draw(tab, field, way) }
+    }
+
+    // This divides both the pause and the time between safe draws, so no bite is seen late.
+    wait(140ms)
+    for edit left in watcher.time_left { left -= 140ms }
+  }
 }
