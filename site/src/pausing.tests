@@ -1,7 +1,8 @@
 // Draw pauses after an automatic draw's bite. views/growing.tests lists farm 10's cards.
+import random
 import test_tabs { BrowserTab, css, open_tab, wait }
 import ./helpers { open_farm, sow_in_order }
-import ./rules/calendar { FarmNumber, FieldIndex }
+import ./rules/calendar { FieldIndex }
 
 with test_tabs
 
@@ -56,8 +57,43 @@ test "a bite from the player's own Draw brings no pause" {
   expect tab.is_visible("The snails got the pumpkins.")
 }
 
+test "a paused Draw looks unavailable for just 0.7 seconds, and keeps the focus" {
+  tab = open_farm()
+  tab.set_storage_full(each(false, true))
+  sow_in_order(tab)
+  tab.press_in("Draw from Oak Field", "s")
+  wait(560ms)
+  expect tab.is_disabled("Draw from Oak Field") and tab.is_enabled("Draw from Home Field")
+  wait(699ms)
+  tab.click("Draw from Oak Field")
+  tab.press("space")
+  expect tab.is_disabled("Draw from Oak Field") and tab.is_focused("Draw from Oak Field")
+  wait(1ms)
+  expect tab.is_enabled("Draw from Oak Field") and cards_drawn(tab, 1) == "nutrient nutrient snail"
+  tab.press("enter")
+  expect tab.is_visible("The snails got the pumpkins.")
+}
+
+test "the pause holds in another tab, and after a reload" {
+  first = open_farm()
+  sow_in_order(first)
+  second = open_tab("/")
+  wait_for_snail(first)
+  wait(100ms)
+  first.reload()
+  for tab in [first, second] {
+    tab.click("Draw from Oak Field")
+    expect tab.is_disabled("Draw from Oak Field")
+  }
+
+  wait(600ms)
+  expect first.is_enabled("Draw from Oak Field") and second.is_enabled("Draw from Oak Field")
+  second.click("Draw from Oak Field")
+  expect first.is_visible("The snails got the pumpkins.")
+}
+
 type Way = click | digit | enter
-type Step = draw(FieldIndex) | harvest(FieldIndex) | draw_safely | reload | change_tab | watch
+type Step = draw | harvest | draw_safely | reload | change_tab | watch
 
 fn press_draw(tab: BrowserTab, field: FieldIndex, way: Way) {
   match way {
@@ -94,19 +130,19 @@ fn Watcher.draw(edit self, tab: BrowserTab, field: FieldIndex, way: Way) {
   @bites[field] = bites_shown(tab, field)
 }
 
-test "in any tab, a Draw is dropped just when it's within 0.7 seconds of an automatic bite there" (
-  farm: FarmNumber,
-  steps: [(Step, Way); 16],
-) {
+test "in any tab, a Draw is dropped just when it's within 0.7 seconds of an automatic bite there" {
   set_time_limit(5m)
+  farm = each(1..=12)
+  var rng = random.new(farm)
   var tab = open_farm(farm, [:place(0, 0), :place(1, 1), :place(2, 2), :place(3, 3), :sow])
   var other = open_tab("/"), watcher = Watcher {}
   tab.press("s")
-  for (step, way) in steps {
+  for _ in 0..16 {
+    way = Way.all[rng.below(Way.all.size)]
     watcher.look(tab)
-    match step {
-      :draw(field) => watcher.draw(tab, field, way)
-      :harvest(field) => tab.press(["q", "w", "e", "r"][field])
+    match Step.all[rng.below(Step.all.size)] {
+      :draw => watcher.draw(tab, rng.below(4), way)
+      :harvest => tab.press(["q", "w", "e", "r"][rng.below(4)])
       :draw_safely => if tab.count(css(".draw")) > 0 { tab.press("s") }
       :reload => tab.reload()
       :change_tab => (tab, other) = (other, tab)

@@ -4,10 +4,12 @@ import json { Json }
 import storage
 import widgets/dialog
 import widgets/toasts
-import ./rules/calendar { FarmNumber, FieldIndex, PacketIndex }
+import ./rules/calendar { FarmNumber, FieldIndex, PacketIndex, field_count }
 import ./rules/game { Game, Move }
+import ./rules/pauses { Pauses }
 
-data Saved { farm: FarmNumber, moves: List<Move> = [] }
+// The pauses take no part in a replay. They're saved to hold in other tabs, and after a reload.
+data Saved { farm: FarmNumber, moves: List<Move> = [], pauses: Pauses = Pauses() }
 Saved is Json
 
 var first_farm = random_farm()
@@ -15,6 +17,9 @@ live saved = storage.slot("farm", Saved { farm: @first_farm }, on.outside_change
 
 // The packet that has been picked up, and is waiting for a field.
 pub var held: PacketIndex? = none
+
+// The fields whose Draw is waiting out a pause.
+pub var is_paused = [false; field_count]
 
 pub live game = Game.replay(@saved.value.farm, @saved.value.moves)
 pub live held_packet = @held.map(index => @game.offer().packets[index])
@@ -28,17 +33,30 @@ task warn_of_unreadable_save {
   toasts.show("Your saved game couldn't be read, so this is a new farm.", kind: :warning)
 }
 
+task show_pauses {
+  restart on @saved.value.pauses
+
+  loop {
+    now = Clock.now()
+    waits = List.filled_by(field_count, index => @saved.value.pauses.time_left(:draw(index), now))
+    for index, wait in waits { @is_paused[index] = wait is not none }
+    shortest = waits.filter_map(wait => wait).min() else return
+    await sleep(shortest)
+  }
+}
+
 pub fn random_farm() -> FarmNumber { 1 + Random.below(calendar.max_farm_number) }
 
 pub fn play(move: Move) {
-  if @game.allows(move) { play_together([move]) }
+  if @game.allows(move) { play_together([move], @saved.value.pauses) }
 }
 
-// Makes all of these moves, or none.
-fn play_together(moves: [Move]) {
+// Makes all of these moves and saves the pauses that they leave, or does nothing.
+fn play_together(moves: [Move], pauses: Pauses) {
   @held = none
-  shown = @saved.value
-  _ = save_over(shown, Saved { ..shown, moves: shown.moves + moves })
+  (shown, now) = (@saved.value, Clock.now())
+  if moves.any(move => shown.pauses.time_left(move, now) is not none) { return }
+  _ = save_over(shown, Saved { ..shown, moves: shown.moves + moves, pauses })
 }
 
 // If another tab has saved since `shown`, the player chose by risks or a farm that are out of date.
@@ -123,7 +141,10 @@ action draw_safe_cards() {
   skip if running
 
   while not @game.safe_draws().is_empty() {
-    play_together(@game.safe_draws())
+    draws = @game.safe_draws()
+    var later = copy @game
+    for move in draws { later.play(move) }
+    play_together(draws, @saved.value.pauses.after_draws(@game, later, Clock.now()))
     await sleep(280ms)
   }
 }

@@ -2,6 +2,7 @@
 // calls these functions. Each plays some moves, and is proved to return true for every game.
 import ./calendar { FieldIndex, field_count }
 import ./game { Game, Move }
+import ./pauses { Pauses }
 
 // A whole round of "Draw while it's safe" leaves every crop growing.
 pub fn safe_draws_lose_no_crop(earlier: Game) -> Bool {
@@ -39,6 +40,25 @@ pub fn only_a_risk_taken_loses_a_crop(earlier: Game, move: Move, index: FieldInd
     and shown.risk().ruinous > 0
     and shown.drawn.has(:pest(shown.packet.crop))
     and lost.drawn.last() == some(:pest(shown.packet.crop))
+}
+
+// For 0.7 seconds after an automatic draw's bite, that field takes no draw, and then it does again.
+// A field that wasn't bitten waits no more or less than it would have.
+pub fn an_automatic_bite_leaves_time_to_read(
+  earlier: Game,
+  later: Game,
+  pauses: Pauses,
+  index: FieldIndex,
+  drawn_at: Moment,
+  now: Moment,
+) -> Bool {
+  claim result
+
+  shown = earlier.fields[index].planting else return true
+  growing = later.fields[index].planting else return true
+  wait = pauses.after_draws(earlier, later, drawn_at).time_left(:draw(index), now)
+  if growing.bites() <= shown.bites() { return wait == pauses.time_left(:draw(index), now) }
+  now < drawn_at or (wait is not none) == (now - drawn_at < 700ms)
 }
 
 // After another crop's pest, a crop is still growing, is worth the same, and has no more cards to

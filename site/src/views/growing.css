@@ -40,6 +40,7 @@ p { margin: 0 }
 .choices button:active { translate: 0 2px; box-shadow: 0 1px 0 #0006 }
 .choices button:focus-visible { outline: 3px solid #fff; outline-offset: 2px }
 .draw { background: #f3e7cb; touch-action: manipulation }
+.choices .draw[aria-disabled=true] { opacity: 0.4; filter: none; translate: none; box-shadow: none }
 .harvest { background: #edbe3f }
 
 .outcome {

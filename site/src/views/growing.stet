@@ -14,7 +14,13 @@ pub view GrowingField(index: FieldIndex, planting: Planting) {
     <RiskMeter risk={planting.risk()}/>
     <p class="hint">{hint(planting)}</p>
     <div class="choices">
-      <button class="draw" aria-label="Draw from {@name}" on.click={session.play(:draw(index))}>
+      // A button that was `disabled` would lose the focus.
+      <button
+        class="draw"
+        aria-label="Draw from {@name}"
+        aria-disabled={session.is_paused[index]}
+        on.click={session.play(:draw(index))}
+      >
         "Draw"
       </button>
       <button
