@@ -3,6 +3,8 @@ import test_tabs { BrowserTab, css, open_tab, wait }
 import ./rules/game { Game, Move }
 import ./rules/neighbors { Neighbor }
 
+pub const plan_in_order: List<Move> = [:place(0, 0), :place(1, 1), :place(2, 2), :place(3, 3)]
+
 // In its first year, farm 10 offers wheat, pumpkins (which are favored), cabbages, potatoes and
 // clover.
 pub fn open_farm(farm: Int = 10, moves: List<Move> = []) -> BrowserTab {

@@ -1,7 +1,7 @@
 // Draw pauses after an automatic draw's bite. views/growing.tests lists farm 10's cards.
 import random
 import test_tabs { BrowserTab, css, open_tab, wait }
-import ./helpers { open_farm, sow_in_order }
+import ./helpers { open_farm, plan_in_order, sow_in_order }
 import ./rules/calendar { FieldIndex }
 
 with test_tabs
@@ -134,7 +134,7 @@ test "in any tab, a Draw is dropped just when it's within 0.7 seconds of an auto
   set_time_limit(5m)
   farm = each(1..=12)
   var rng = random.new(farm)
-  var tab = open_farm(farm, [:place(0, 0), :place(1, 1), :place(2, 2), :place(3, 3), :sow])
+  var tab = open_farm(farm, plan_in_order + [:sow])
   var other = open_tab("/"), watcher = Watcher {}
   tab.press("s")
   for _ in 0..16 {

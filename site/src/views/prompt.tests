@@ -1,5 +1,5 @@
-import test_tabs { css }
-import ../helpers { open_as, open_farm, play_first_year }
+import test_tabs { css, wait }
+import ../helpers { open_as, open_farm, plan_in_order, play_first_year }
 
 with test_tabs
 
@@ -16,4 +16,15 @@ test "the seed that's promised for next year is the seed that comes" {
 test "the last year promises none" {
   tab = open_as(:hal, years: 11)
   expect tab.is_visible("Spring, year 12") and tab.count(css(".coming")) == 0
+}
+
+test "a double click on Sow only sows, and a click a second later starts the safe draws" {
+  tab = open_farm(moves: plan_in_order)
+  tab.double_click("Sow the fields")
+  wait(1s)
+  expect tab.is_visible("Summer, year 1")
+  expect tab.count(css(".drawn .face")) == 0
+  tab.click("Draw while it's safe")
+  wait(2s)
+  expect tab.count(css(".drawn .face")) == 14
 }
