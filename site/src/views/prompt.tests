@@ -1,5 +1,7 @@
-import test_tabs { css, wait }
+import json { Json }
+import test_tabs { BrowserTab, css, wait }
 import ../helpers { open_as, open_farm, plan_in_order, play_first_year }
+import ../rules/game { Move }
 
 with test_tabs
 
@@ -25,6 +27,62 @@ test "a double click on Sow only sows, and a click a second later starts the saf
   expect tab.is_visible("Summer, year 1")
   expect tab.count(css(".drawn .face")) == 0
   tab.click("Draw while it's safe")
+  wait(2s)
+  expect tab.count(css(".drawn .face")) == 14
+}
+
+data Save { farm: Int, moves: List<Move> }
+Save is Json
+
+const bare_year: List<Move> =
+  plan_in_order + [:sow, :harvest(0), :harvest(1), :harvest(2), :harvest(3), :end_year]
+
+test "on each button that moves the game on, a double click or tap does just what one click does" {
+  set_time_limit(2m)
+  (moves_made, button) = each(
+    (4, "Sow the fields"),
+    (5, "Draw while it's safe"),
+    (8, "Harvest 0 from Chapel Field"),
+    (9, "Next year"),
+    (119, "See the results"),
+    (120, "Try this farm again"),
+  )
+  moves = List.filled_by(moves_made, at => bare_year[at % bare_year.size])
+  var saves = List<Save>()
+  for press in Press.all {
+    tab = open_farm(moves: moves)
+    press.make(tab, button)
+    wait(2s)
+    saves.push(json.decode<Save>(tab.stored(:local, "farm") else ""))
+    tab.close()
+  }
+
+  expect saves[0].moves != moves
+  expect saves == List.filled(3, saves[0])
+}
+
+type Press = click | double_click | double_tap
+
+fn Press.make(self, tab: BrowserTab, button: Str) {
+  match self {
+    :click => tab.click(button)
+    :double_click => tab.double_click(button)
+    :double_tap => {
+      box = tab.bounding_box(button)
+      for _ in 0..2 {
+        tab.finger_down(css("html"), box.x + box.width / 2.0, box.y + box.height / 2.0)
+        tab.finger_up()
+      }
+    }
+  }
+}
+
+test "by the keyboard, two quick presses of S or Enter sow and then draw, and the focus stays" {
+  tab = open_farm(moves: plan_in_order)
+  key = each("s", "enter")
+  tab.press_in("Sow the fields", key)
+  expect tab.is_focused("Draw while it's safe")
+  tab.press(key)
   wait(2s)
   expect tab.count(css(".drawn .face")) == 14
 }
