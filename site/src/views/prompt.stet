@@ -17,13 +17,24 @@ live step = match session.game.phase {
 }
 
 pub view Prompt() {
+  var has_focus = false
+
   <div class="prompt">
     <p role="status">
       <strong>"{@step.season}, year {session.game.year + 1}"</strong>
       <span class="advice">{@step.advice}</span>
     </p>
     if session.game.next_offer() is some(offer) { <ComingSeed offer={offer}/> }
-    <button class="primary" disabled={not session.can_advance} on.click={session.advance()}>
+    // The key makes Sow a button of its own, so the page drops the rest of a double click on it.
+    <button
+      key={session.game.phase == :planning}
+      class="primary"
+      disabled={not session.can_advance}
+      autofocus={@has_focus}
+      on.focus={@has_focus = true}
+      on.blur={@has_focus = false}
+      on.click={session.advance()}
+    >
       {@step.button}
     </button>
   </div>
