@@ -75,8 +75,10 @@ fn Note.is_ruined(self) -> Bool { @bites() == 2 }
 
 fn Note.is_growing(self) -> Bool { not @is_harvested and not @is_ruined() }
 
+fn Note.tally(self) -> Int { @drawn.sum(kind => @packet.worths.get(kind) else 0) }
+
 fn Note.bushels(self) -> Int {
-  if @is_ruined() { 0 } else { max(0, @drawn.sum(kind => @packet.worths.get(kind) else 0)) }
+  if @is_ruined() { 0 } else { max(0, @tally()) }
 }
 
 // The cards that are left to draw, or the whole deck once the crop has gone.
@@ -114,7 +116,7 @@ fn percentage(part: Int, whole: Int) -> Text {
 // What the crop's field should say, from top to bottom.
 fn Note.words(self) -> List<Text> {
   (ruinous, left) = (@ruinous(), @cards().sum())
-  state: List<Text> = if @is_growing() {
+  var state: List<Text> = if @is_growing() {
     [@packet.name, "Risk {ruinous} in {left}", percentage(ruinous, left), "Harvest {@bushels()}"]
   } else if @is_ruined() {
     ["Ruined"]
@@ -122,12 +124,16 @@ fn Note.words(self) -> List<Text> {
     [@bushels().with_noun("bushel", "bushels")]
   }
 
+  if @is_growing() and @tally() < 0 {
+    state.push("{@tally().abs().with_noun("bushel", "bushels")} to make up")
+  }
+
   state + @drawn.flat_map(kind => @packet.card_words(kind)) + [makeup(@cards())]
 }
 
 const field_parts: List<Text> = [
-  ".crop strong", ".risk strong", ".risk span", ".harvest", ".outcome strong", ".drawn .sr-only",
-  ".drawn small", ".makeup",
+  ".crop strong", ".risk strong", ".risk span", ".harvest", ".shortfall p", ".outcome strong",
+  ".drawn .sr-only", ".drawn small", ".makeup",
 ]
 
 // This reads all four fields, since a move in one must leave the others alone.

@@ -61,6 +61,19 @@ pub fn Planting.bushels(self) -> Int {
   if @is_ruined() { 0 } else { max(0, @tally()) }
 }
 
+// The bushels that nutrients have to make up before they add to the harvest.
+pub fn Planting.shortfall(self) -> Int {
+  spec gained = copies(@drawn, :nutrient) * @packet.worth(:nutrient)
+  spec lost = copies(@drawn, :weed) * @packet.crop.per_weed
+  claim result == max(0, lost - gained)
+
+  // With the harvest, it accounts for every bushel that the packet promised.
+  claim if not @is_ruined() { @bushels() - result == gained - lost }
+
+  proof adds_up_by_kind(@packet, @drawn)
+  max(0, -@tally())
+}
+
 proof fn adds_up_by_kind(packet: Packet, cards: [Card]) {
   spec from_nutrients = copies(cards, :nutrient) * packet.worth(:nutrient)
   spec from_weeds = copies(cards, :weed) * packet.worth(:weed)

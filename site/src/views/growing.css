@@ -43,6 +43,16 @@ p { margin: 0 }
 .choices .draw[aria-disabled=true] { opacity: 0.4; filter: none; translate: none; box-shadow: none }
 .harvest { background: #edbe3f }
 
+/* It keeps its line when it's empty, so that the fields below don't jump. */
+.shortfall {
+  min-height: 1lh;
+  margin: -4px 0 -7px;
+  color: #ffd75e;
+  font-size: 0.82rem;
+  line-height: 1.25;
+  text-align: end;
+}
+
 .outcome {
   align-items: center;
   justify-content: center;

@@ -32,6 +32,9 @@ pub view GrowingField(index: FieldIndex, planting: Planting) {
       </button>
     </div>
   </div>
+  <div class="shortfall">
+    if planting.shortfall() > 0 { <p>"{words.bushels(planting.shortfall())} to make up"</p> }
+  </div>
   <Drawn planting={planting}/>
   <Spread
     title="Left to draw"

@@ -46,6 +46,19 @@ test "a crow doesn't hurt cabbages that have been bitten, but a second moth ruin
   expect (tab.count(css(".added")), tab.count(css(".removed"))) == (1, 2)
 }
 
+test "a field says how many bushels there are to make up, for just as long as there are any" {
+  tab = open_farm()
+  sow_in_order(tab)
+  offer = css("#field-0 .harvest, .shortfall p")
+  expect tab.texts(offer) == ["Harvest 0"]
+  draw(tab, 0, 1)
+  expect tab.texts(offer) == ["Harvest 0", "1 bushel to make up"]
+  draw(tab, 0, 1)
+  expect tab.texts(offer) == ["Harvest 0", "2 bushels to make up"]
+  draw(tab, 0, 1)
+  expect tab.texts(offer) == ["Harvest 2"]
+}
+
 test "a field that's harvested while safe cards are being drawn gets no more of them" {
   tab = open_farm()
   sow_in_order(tab)
