@@ -10,7 +10,9 @@ import ./cards { Changes, Spread }
 
 pub view PlanningField(index: FieldIndex, field: Field) {
   <Slot index={index} field={field}/>
-  if session.game.planned_for(index) is some(packet) {
+
+  // A held packet's forecast is for the deck as it stands.
+  if session.held is none and session.game.planned_for(index) is some(packet) {
     <Changes
       title="After {packet.crop.name}"
       earlier={field.soil()}

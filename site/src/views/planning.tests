@@ -1,5 +1,5 @@
 import test_tabs { css }
-import ../helpers { open_farm, plant }
+import ../helpers { open_farm, plan_in_order, plant }
 
 with test_tabs
 
@@ -24,6 +24,27 @@ test "planting shows the deck that the crop will leave, and taking it back undoe
   tab.click(css("#field-3 .slot"))
   expect tab.texts(css("#field-3 .makeup")) == ["7 nutrients, 3 weeds, 1 moth, 2 beetles"]
   expect tab.count(css(".tag")) == 0
+}
+
+test "a planted field shows its deck as it stands while a packet is held, and not afterward" {
+  tab = open_farm()
+  deck = css("#field-0 .makeup")
+  plant(tab, 0, 0)
+  expect tab.texts(deck) == ["7 nutrients, 3 weeds, 3 mice"]
+  tab.click(css("#packet-2"))
+  expect tab.texts(deck) == ["9 nutrients, 2 weeds, 1 mouse"]
+  tab.click(css("#packet-2"))
+  expect tab.texts(deck) == ["7 nutrients, 3 weeds, 3 mice"]
+}
+
+test "whichever packet is held, even one that's planted, every field shows what it did when bare" {
+  decks = css(".deck-title, .makeup")
+  bare = open_farm().texts(decks)
+  tab = open_farm(moves: plan_in_order)
+  for key in "q w e r t".words() {
+    tab.press(key)
+    expect tab.texts(decks) == bare and tab.count(css(".added, .removed")) == 0
+  }
 }
 
 test "a packet that's planted again moves, and trades places with what's there" {
