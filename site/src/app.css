@@ -45,3 +45,8 @@ main {
   main { gap: 10px; padding: 10px }
   .fields { grid-template-columns: 1fr 1fr; gap: 8px }
 }
+
+/* At the foot of a phone's screen, a toast would cover the packets. */
+@media (max-width: 560px) {
+  [data-phase=planning] .notes { --toasts-inset: 8px 10px auto auto }
+}

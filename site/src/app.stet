@@ -31,7 +31,7 @@ view Page() {
       if session.game.phase == :planning { <SeedTray/> }
     }
     <dialog.ConfirmDialog/>
-    <toasts.ToastList/>
+    <toasts.ToastList class="notes"/>
     <tooltips.Tooltips/>
   </main>
 }

@@ -53,3 +53,10 @@ h3 {
 }
 
 @keyframes arrive { from { opacity: 0; translate: 0 -16px } }
+
+/* In spring a phone shows just a deck's counts. They keep three lines, so the slots stay put. */
+@media (max-width: 560px) {
+  :global([data-phase=planning]) .spread { display: none }
+  :global([data-phase=planning]) h3 { margin: 0; font-size: 0.65rem; letter-spacing: 0 }
+  :global([data-phase=planning]) .makeup { min-height: 3lh; margin-top: 2px; font-size: 0.75rem }
+}

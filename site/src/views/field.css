@@ -36,4 +36,5 @@ h2 { position: absolute; top: 8px; left: 12px; margin: 0; font-size: 1.15rem; co
   h2 { top: 4px; left: 8px; font-size: 0.95rem }
   .crop { top: 25px; left: 4px; padding: 0 4px; font-size: 0.65rem }
   .underground { gap: 8px; padding: 4px 8px 10px }
+  :global([data-phase=planning]) .underground { gap: 5px; padding: 5px 6px }
 }

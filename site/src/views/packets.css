@@ -109,12 +109,64 @@ small { color: #6f5d46; font-size: 0.75rem }
   .portrait { width: 38px; height: 38px }
 }
 
+/* A phone shows the five flaps, and unfolds the held packet's small print above them. */
 @media (max-width: 560px) {
-  .tray { grid-template-columns: repeat(5, 162px) }
-  .packet { font-size: 0.74rem; line-height: 1.25 }
-  .flap, .worths { gap: 5px; padding-inline: 6px }
-  .title strong { font-size: 1.1rem }
+  .tray {
+    --between: 5px;
+    --print-room: 4.4rem;
+    grid-template-columns: repeat(5, minmax(0, 1fr));
+    gap: var(--between);
+    margin-top: var(--print-room);
+    padding-block: 8px 6px;
+    overflow: visible;
+  }
+
+  /* The print takes the room that was kept for it, so nothing moves. */
+  .tray:has([aria-pressed=true]) { margin-top: 0; padding-top: calc(var(--print-room) + 8px) }
+
+  .packet { padding: 0; border-radius: 6px; font-size: 0.75rem; line-height: 1.25 }
+  .packet:hover, .packet[aria-pressed=true] { translate: none }
+  .flap { flex: 1; flex-direction: column; gap: 2px; padding: 3px 0; border: 0; border-radius: 6px }
+  .portrait { width: 34px; height: 34px }
+  .title { text-align: center }
+  .title strong { font-size: min(0.82rem, 3.4vw) }
+  .title small { font-size: 0.62rem }
+
+  .tag {
+    inset: -6px 2px auto;
+    padding: 2px;
+    font-size: 0.65rem;
+    line-height: 1;
+    text-align: center;
+    white-space: normal;
+  }
+
+  .small-print {
+    position: absolute;
+    bottom: calc(100% + 10px);
+    left: calc(var(--place) * (-100% - var(--between)));
+    display: grid;
+    grid-template-columns: auto auto;
+    gap: 3px 6px;
+    width: calc(500% + 4 * var(--between));
+    padding: 7px 8px 9px;
+    border-radius: 8px;
+    background: #fffaf0;
+    box-shadow: inset 0 0 0 3px var(--tone);
+  }
+
+  /* A screen reader still reads the others. */
+  [aria-pressed=false] .small-print {
+    width: 1px;
+    height: 1px;
+    padding: 0;
+    overflow: hidden;
+    clip-path: inset(50%);
+  }
+
+  .worths, .printed { margin: 0; padding: 0; border: 0 }
+  .worths { gap: 5px }
   .worth { gap: 3px; font-size: 0.92rem }
-  .printed { margin-inline: 6px }
+  .printed:last-child { grid-area: 1 / 2 / 3 }
   .printed small { width: 2.1rem; font-size: 0.7rem }
 }

@@ -48,7 +48,7 @@ pub view SeedTray() {
 }
 
 fn field_under(point: dragging.Point) -> FieldIndex? {
-  // On a phone, the tray covers part of the fields.
+  // On a short screen, the tray covers part of the fields.
   if is_under(point, ".tray") { return none }
   for index in 0..field_count {
     if is_under(point, "#field-{index}") { return index }
@@ -83,27 +83,31 @@ view SeedPacket(index: PacketIndex, packet: Packet, ...button) {
         if packet.is_favored { <small>"☀ Good year"</small> }
       </span>
     </span>
-    <span class="worths">
-      for card in [Card.nutrient, Card.weed] key card {
-        <span class="worth">
-          <CardFace card={card}/>
-          {words.signed(packet.worth(card))}
-          <span class="sr-only">" per {words.singular(card)}"</span>
+    <span class="small-print" style.--place="{index}">
+      <span class="worths">
+        for card in [Card.nutrient, Card.weed] key card {
+          <span class="worth">
+            <CardFace card={card}/>
+            {words.signed(packet.worth(card))}
+            <span class="sr-only">" per {words.singular(card)}"</span>
+          </span>
+        }
+        <small>"bushels"</small>
+      </span>
+      for stage in Stage.all {
+        <span class="printed">
+          <small>
+            if stage == :sowing { "Sown" } else { "After" }
+          </small>
+          <span>
+            for line in words.printed_lines(packet.crop, stage) {
+              <span class="change">{line}</span>
+            }
+          </span>
+          if stage == :sowing { <CardFace card={:pest(packet.crop)}/> }
         </span>
       }
-      <small>"bushels"</small>
     </span>
-    for stage in Stage.all {
-      <span class="printed">
-        <small>
-          if stage == :sowing { "Sown" } else { "After" }
-        </small>
-        <span>
-          for line in words.printed_lines(packet.crop, stage) { <span class="change">{line}</span> }
-        </span>
-        if stage == :sowing { <CardFace card={:pest(packet.crop)}/> }
-      </span>
-    }
     if @field is some(field) { <span class="tag">"In {words.field_names[field]}"</span> }
   </button>
 }

@@ -28,5 +28,6 @@ small { font-size: 0.8rem }
 .remove { grid-area: 1 / 2 / 3; align-self: center }
 
 @media (max-width: 560px) {
-  .slot { min-height: 66px; padding-inline: 6px; font-size: 0.88rem }
+  .slot { min-height: 68px; padding: 2px 5px; font-size: 0.82rem; line-height: 1.2 }
+  small { font-size: 0.75rem }
 }

@@ -17,3 +17,8 @@ svg { display: block; width: 100% }
 @keyframes wilt { from { transform: none } }
 @keyframes creep { from { opacity: 0; translate: 60px } }
 @keyframes drop { from { opacity: 0; translate: 0 -40px } }
+
+/* In spring a phone crops the picture, to leave room for the packets. */
+@media (max-width: 560px) {
+  :global([data-phase=planning]) svg { height: 46px }
+}

@@ -13,7 +13,7 @@ const bushels_per_sack = 5
 const max_sacks = 11
 
 pub view Scene(index: FieldIndex, field: Field) {
-  <svg viewBox="0 0 300 150" aria-hidden="true">
+  <svg viewBox="0 0 300 150" preserveAspectRatio="xMidYMid slice" aria-hidden="true">
     <Landscape index={index}/>
     if session.game.phase == :planning {
       if session.game.planned_for(index) is some(packet) {
