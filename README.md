@@ -8,16 +8,6 @@ A deck-building farm in a web page. Each field is its own deck of nutrients, wee
 
 It's written in Stet, whose pages are experimental. It has only been tried in Chromium.
 
-## Questions for the owner
-
-The brief doesn't settle these.
-
-1. **Should Draw pause after a bite?** Every click counts, so one that was aimed at "Risk 0" can land just after "Draw while it's safe" has turned up a pest, and ruin the crop. A short pause would prevent that, but would drop some of a quick player's clicks.
-2. **Should "safe" also mean "worth drawing"?** It only means that the crop can't be ruined, so safe draws can turn up weeds and lower a harvest. A double click on "Sow the fields" starts them too. They could stop where the forecast says to, which would give away the best play.
-3. **Should only a repeat breed pests?** Every sowing adds two, and a repeat finds last year's still there. If a first sowing added none, a crop could have no risk at all.
-4. **Must a save outlast a crash?** A browser that's killed can lose up to a minute of moves, and of two tabs that move within a few milliseconds, one loses its move. Stet has stores that guard against each, but existing saves would have to be moved.
-5. **Must a save outlast a change of the rules?** A save is the farm's number and its moves, so changing a crop or the offers changes games that are already saved. To prevent that, the first such change would have to put a version in the save.
-
 ## How to play
 
 1. **Spring.** Click or drag four of the five seed packets into the fields, and sow them. Sowing a crop adds two of its own pest.
@@ -29,12 +19,19 @@ At the end, a chart shows each field's yields above the makeup of its soil, and 
 The brief left these open, so they were decided here:
 
 - Since the first pest is survived, the risk is zero until one has been drawn.
+- When an automatic draw bites a crop, that field's Draw looks unavailable for 0.7 seconds, and drops any click or key. That holds in other tabs and after a reload too, by the device's clock. A bite from the player's own Draw brings no pause.
+- "Safe" means only that the crop can't be ruined, so safe draws can turn up weeds and lower a harvest.
+- A double click or tap on "Sow the fields" only sows. Each press of a key counts.
 - A ruined crop, or one that's harvested with no draws, changes the soil like any other.
-- A removal takes as many cards as there are, and a harvest is never below zero.
-- Repeating needs no rule of its own. Last year's pests are still there when the next two are sown.
+- A removal takes as many cards as there are, and a harvest is never below zero. While weeds have cost more than nutrients have earned, the field says how many bushels there are to make up.
+- Every sowing adds two pests, so repeating needs no rule of its own. Last year's pests are still there when the next two are sown.
 - Clover is offered every year, and one offered crop has a good year, worth a bushel more per nutrient.
+- A planted field shows the deck that its crop will leave. While a packet is held, every field shows its deck as it stands.
+- On a phone, spring fits a screen of 390 by 800. A deck shows just its counts, and a packet shows its rates and changes while it's held.
 - A link or New farm asks before it erases a game, from its first packet to its results. The two buttons on the results start a farm without asking.
 - A first visit's farm is saved at the first move, so until then a reload deals another. If a save can't be read, the page says so and deals a new farm.
+- Saves stay in the browser's local storage. A browser that's killed can lose its last moves, up to a minute of them, and so can one of two tabs that move at the same instant.
+- A save must outlast a change of the rules. It's replayed from the farm's number and its moves, and has no version yet, since no rule of play has changed. The first such change has to add one, and keep today's rules for saves that have none.
 
 ## The rules that it keeps
 
@@ -60,10 +57,20 @@ These are proved too:
 
 - A crop is worth its nutrients less its weeds, at its crop's rates and with any good year's bonus. It's never worth less than nothing, and a ruined crop is worth nothing.
 - A harvest adds just that to its field's total, and no other move changes the total. This assumes that the total fits in an Int, and twelve years can't bring it to 4,000.
+- The bushels to make up are just what the weeds have cost beyond what the nutrients have earned.
 - A new game starts in the first spring of the farm that was asked for, with nothing planned.
 - A plan holds just the packets that were placed that spring, and never one packet in two fields.
 - Each move is allowed just in its season. A year ends only by the player's move, once all four crops are in or lost, and the twelfth ends the game.
 - A move that isn't allowed changes nothing, and no move makes `Game.play` panic.
+
+**No draw is made in a field within 0.7 seconds of an automatic draw's bite there.** It's proved that `Pauses`, given the game before and after a round of draws, holds back a bitten field's draw for just that long, leaves the other fields' pauses as they were, and holds back no other kind of move. That the page tells it of each round, and heeds it, is only tested. site/src/pausing.tests does so with clicks, keys, reloads and two tabs.
+
+**A saved game reopens with the crops, cards and bushels that it had.** This is tested, and not proved:
+
+- site/src/rules/replay.tests has fingerprints of every offer, and of the place in the pile that every draw takes, on all 99,999 farms. Another covers a thousand whole games, with every crop and kind of move. These run as native code.
+- site/src/old_saves.tests opens saves from an earlier version in the page itself.
+
+If one of these fails, players' games have changed, so don't record it again.
 
 **The proofs stop at the rules.** They don't say that a button makes the right move, that the page shows what the rules worked out, or that the random numbers are good. Those are only tested, as is everything else:
 
@@ -73,7 +80,7 @@ These are proved too:
 - **That a link or New farm asks before it erases a game.**
 - The figures in `Crop.printed`, each crop's rates, the offers, the totals, the charts and the ledger.
 - The forecast of a crop's average yield, which is compared with trying every draw on small decks.
-- The neighbors, saving and replaying, links, keys, dragging, and that Tab reaches each tooltip.
+- The neighbors, links, keys, double clicks, dragging, the layout on a phone, and that Tab reaches each tooltip.
 
 ## The code
 
