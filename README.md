@@ -16,12 +16,24 @@ It's written in Stet, whose pages are experimental. It has only been tried in Ch
 
 At the end, a chart shows each field's yields above the makeup of its soil, and you're ranked against three computer neighbors who had the same farm. The game is saved in the browser, and a link such as `/?farm=10` gives a friend the same farm. The Rules button lists the keys.
 
-The brief left these open, so they were decided here:
+### Market orders
+
+- An order is posted in the spring of years 2, 4, 6, 8 and 10, and runs for that year and the next two. Until that spring's fields are sown, you may take it or give it back. One that isn't taken goes, and costs nothing.
+- It's for the crop that has its good year in the order's last year. Its size is four times the bushels per nutrient, with any good year's bonus, of all that crop's packets in its three years.
+- A harvest counts at once toward the taken, open order for its crop. If there are two, the one due sooner gets what it needs, and the other gets the rest. Nothing is kept for later orders, and a ruined crop gives nothing.
+- A filled order pays 50 bushels at once. One that's still short when its last year's fourth crop is in or lost fails, and costs 40.
+- Your score is all your harvests, plus pay, less penalties, and can go below zero. The years' figures, the charts and the forecasts count only harvests.
+- Tilly takes no orders and Hal takes them all, and neither farms any differently for it. Mabel chooses hers, and plants and draws for them, by what a player could see.
+
+### What was left open
+
+The brief and the tickets left these open, so they were decided here:
 
 - Since the first pest is survived, the risk is zero until one has been drawn.
 - When an automatic draw bites a crop, that field's Draw looks unavailable for 0.7 seconds, and drops any click or key. That holds in other tabs and after a reload too, by the device's clock. A bite from the player's own Draw brings no pause.
 - "Safe" means only that the crop can't be ruined, so safe draws can turn up weeds and lower a harvest.
-- A double click or tap on "Sow the fields" only sows. Each press of a key counts.
+- A double click or tap on "Sow the fields", on a field's slot or on an order's button counts once. Each press of a key counts.
+- A crop is wanted, and its packets are marked, while an order for it is taken and open. An order that's only posted marks none.
 - A ruined crop, or one that's harvested with no draws, changes the soil like any other.
 - A removal takes as many cards as there are, and a harvest is never below zero. While weeds have cost more than nutrients have earned, the field says how many bushels there are to make up.
 - Every sowing adds two pests, so repeating needs no rule of its own. Last year's pests are still there when the next two are sown.
@@ -31,7 +43,7 @@ The brief left these open, so they were decided here:
 - A link or New farm asks before it erases a game, from its first packet to its results. The two buttons on the results start a farm without asking.
 - A first visit's farm is saved at the first move, so until then a reload deals another. If a save can't be read, the page says so and deals a new farm.
 - Saves stay in the browser's local storage. A browser that's killed can lose its last moves, up to a minute of them, and so can one of two tabs that move at the same instant.
-- A save must outlast a change of the rules. It's replayed from the farm's number and its moves, and has no version yet, since no rule of play has changed. The first such change has to add one, and keep today's rules for saves that have none.
+- A save must outlast a change of the rules. It's replayed from the farm's number and its moves, by the version of the rules that it was started with. A save that has no version is from before orders, so it has none to its end, even if it had no moves, and its neighbors score what they did. Every game that's started now has orders. A link to the farm that's being played starts no game, and carries on with that one.
 
 ## The rules that it keeps
 
