@@ -6,6 +6,7 @@
 import ./calendar { FarmNumber, next_position, offer_for }
 import ./crops { Card }
 import ./game { Game, Move }
+import ./neighbors { Neighbor }
 import ./planting { Packet }
 
 // Each step can be undone, so a change to any one number always changes the fingerprint.
@@ -123,4 +124,23 @@ test "a thousand whole games replay with the crops, cards and bushels that they 
 
   // Each of the six crops was both harvested and ruined, in a good year and in a plain one.
   expect (harvested.size, ruined.size) == (12, 12)
+}
+
+// The neighbors aren't saved either, so an old game's ranking depends on how they play now.
+fn farming_of(neighbor: Neighbor) -> u32 {
+  var found = Fingerprint {}
+  for farm in 1..=200 {
+    for season in neighbor.play(farm).fields.flat_map(field => field.seasons) {
+      found.add_packet(season.grown.packet)
+      found.add_cards(season.grown.drawn)
+    }
+  }
+
+  found.value
+}
+
+test "on two hundred farms, the neighbors sow and draw as they always have" {
+  set_time_limit(2m)
+  expect Neighbor.all.map(neighbor => farming_of(neighbor))
+    == [0x2a0b_e324, 0x4e9e_914a, 0xec38_80d6]
 }
