@@ -66,3 +66,31 @@ pub fn play_first_year(tab: BrowserTab) {
   draw(tab, 2, 2)
   for field in [0, 2, 3] { tab.click(css("#field-{field} .harvest")) }
 }
+
+// The moves of a player who sows the first four packets in order, and then, a field at a time,
+// draws until the first bite and harvests. They take the orders that are numbered in `taken`,
+// from 1.
+pub fn plain_moves(farm: Int, years: Int = 12, taken: [Int] = []) -> List<Move> {
+  var moves = List<Move>()
+  for year in 1..=years {
+    if year % 2 == 0 and taken.has(year / 2) { moves.push(:take_order) }
+    moves = with_plain_summer(farm, moves + plan_in_order) + [:end_year]
+  }
+
+  moves
+}
+
+// Adds the moves that sow what's planned, and bring it in plainly.
+pub fn with_plain_summer(farm: Int, planned: List<Move>) -> List<Move> {
+  var moves = planned + [:sow]
+  var game = Game.replay(farm, moves)
+  for field in 0..4 {
+    while game.fields[field].planting?.bites() is some(bites) {
+      move: Move = if bites == 0 { :draw(field) } else { :harvest(field) }
+      game.play(move)
+      moves.push(move)
+    }
+  }
+
+  moves
+}

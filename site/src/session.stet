@@ -21,7 +21,7 @@ pub var held: PacketIndex? = none
 // The fields whose Draw is waiting out a pause.
 pub var is_paused = [false; field_count]
 
-pub live game = Game.replay(@saved.value.farm, @saved.value.moves)
+pub live game = Game.replay(@saved.value.farm, @saved.value.moves, :before_orders)
 pub live held_packet = @held.map(index => @game.offer().packets[index])
 
 pub live can_advance =

@@ -3,6 +3,7 @@ import json { Json }
 import ./calendar { FarmNumber, FieldIndex, Offer, PacketIndex, Year, field_count, year_count }
 import ./crops { Card }
 import ./field { Field, is_draw, is_harvest, is_sowing }
+import ./market { Market }
 import ./plan { Plan }
 import ./planting { Packet }
 import ./soil { Soil }
@@ -14,8 +15,14 @@ pub type Move =
   | draw(FieldIndex)
   | harvest(FieldIndex)
   | end_year
+  | take_order
+  | give_back_order
 
 pub Move is Json
+
+// The rules that a game was started with, which it keeps to its end.
+pub type Version = before_orders | with_orders
+pub Version is Json
 
 // A year is `gathered` once all four fields have been harvested or ruined.
 pub type Phase = planning | growing | gathered | over
@@ -30,10 +37,12 @@ const first_soils: List<Soil> = [
 
 pub type Game {
   pub readonly farm: FarmNumber,
+  pub readonly version: Version,
   pub readonly year: Year = 0,
   pub readonly phase: Phase = :planning,
   pub readonly plan: Plan = Plan(),
   pub readonly fields: List<Field>,
+  pub readonly market: Market = Market(),
 } where fields.size == field_count
   // Each field's history starts from its own deck.
   claim every index in 0..field_count { @fields[index].first_soil == first_soils[index] }
@@ -45,22 +54,22 @@ pub type Game {
   claim (@phase == :growing) == any field in @fields { field.planting is not none }
   claim if @phase == :over { @year + 1 == 12 }
 
-pub fn Game.new(farm: FarmNumber) -> Game {
+pub fn Game.new(farm: FarmNumber, version: Version = :with_orders) -> Game {
   claim result.farm == farm and result.year == 0 and result.phase == :planning
   claim every index in 0..field_count { result.plan.packet_in(index) is none }
 
-  Game { farm, fields: first_soils.map(first => Field(first)) }
+  Game { farm, version, fields: first_soils.map(first => Field(first)) }
 }
 
-pub fn Game.replay(farm: FarmNumber, moves: [Move]) -> Game {
+pub fn Game.replay(farm: FarmNumber, moves: [Move], version: Version = :with_orders) -> Game {
   claim result.farm == farm
 
-  var game = Game(farm)
+  var game = Game(farm, version)
   for move in moves { game.play(move) }
   game
 }
 
-pub fn Game.is_begun(self) -> Bool { self != Game(@farm) }
+pub fn Game.is_begun(self) -> Bool { self != Game(@farm, @version) }
 
 pub fn Game.offer(self) -> Offer { calendar.offer_for(@farm, @year) }
 
@@ -70,7 +79,10 @@ pub fn Game.planned_for(self, index: FieldIndex) -> Packet? {
   @offer().packets[try @plan.packet_in(index)]
 }
 
+// All that has been harvested.
 pub fn Game.bushels(self) -> Int { @fields.sum(field => field.bushels()) }
+
+pub fn Game.score(self) -> Int { @bushels() + @market.paid() - @market.penalties() }
 
 pub fn Game.nutrients(self) -> Int { @fields.sum(field => field.soil().count(:nutrient)) }
 
@@ -123,6 +135,8 @@ pub fn Game.allows(self, move: Move) -> Bool {
     :sow => @phase == :planning and @plan.empty_fields() == 0
     :draw(index) | :harvest(index) => @fields[index].planting is not none
     :end_year => @phase == :gathered
+    :take_order => @phase == :planning and @market.posted_in(@year)?.status == :posted
+    :give_back_order => @phase == :planning and @market.posted_in(@year)?.status == :open
   }
 }
 
@@ -159,11 +173,20 @@ pub fn Game.play(edit self, move: Move) {
     :take_back(index) => @plan.take_back(index)
     :sow => @sow()
     :draw(index) => @fields[index].draw(@next_position(index))
-    :harvest(index) => @fields[index].harvest()
+    :harvest(index) => {
+      grown = @fields[index].planting else panic("nothing is growing")
+      @market.deliver(grown.packet.crop, grown.bushels(), @year)
+      @fields[index].harvest()
+    }
     :end_year => @end_year()
+    :take_order => @market.answer(@year, is_taken: true)
+    :give_back_order => @market.answer(@year, is_taken: false)
   }
 
-  if @phase == :growing and @fields.all(field => field.planting is none) { @phase = :gathered }
+  if @phase == :growing and @fields.all(field => field.planting is none) {
+    @phase = :gathered
+    @market.fail_due(@year)
+  }
 }
 
 // Whether `later` is what this move should make of the field at `index`.
@@ -205,6 +228,7 @@ fn Game.sow(edit self) {
 
   @plan = Plan()
   @phase = :growing
+  @market.pass_untaken()
 }
 
 fn Game.next_position(self, index: FieldIndex) -> Size {
@@ -223,6 +247,7 @@ fn Game.end_year(edit self) {
 
   if Year.of(@year + 1) is some(next) {
     (@year, @phase) = (next, :planning)
+    if @version == :with_orders { @market.post(@farm, next) }
   } else {
     @phase = :over
   }

@@ -32,3 +32,44 @@ pub fn terms_for(farm: FarmNumber, index: OrderIndex) -> Terms {
 
   Terms { crop, size, first_year, last_year, packets }
 }
+
+// An order is `open` from when it's taken until it's filled or fails.
+pub type Status = posted | passed | open | filled(Year) | failed
+
+pub type Order {
+  pub readonly terms: Terms,
+  pub readonly status: Status = :posted,
+  pub readonly delivered: Int = 0,
+}
+
+pub fn Order.new(farm: FarmNumber, index: OrderIndex) -> Order {
+  Order { terms: terms_for(farm, index) }
+}
+
+pub fn Order.wants(self, crop: Crop) -> Bool { @status == :open and @terms.crop == crop }
+
+pub fn Order.needed(self) -> Int { @terms.size - @delivered }
+
+// How short a harvest of this size would leave it.
+pub fn Order.short_after(self, bushels: Int) -> Int { max(0, @needed() - bushels) }
+
+pub fn Order.answer(edit self, is_taken: Bool) {
+  @status = if is_taken { :open } else { :posted }
+}
+
+pub fn Order.pass_if_untaken(edit self) {
+  if @status == :posted { @status = :passed }
+}
+
+// Takes what it needs of a harvest, and returns the rest.
+pub fn Order.receive(edit self, crop: Crop, bushels: Int, year: Year) -> Int {
+  if not @wants(crop) { return bushels }
+  share = min(bushels, @needed())
+  @delivered += share
+  if @delivered == @terms.size { @status = :filled(year) }
+  bushels - share
+}
+
+pub fn Order.fail_if_due(edit self, year: Year) {
+  if @status == :open and @terms.last_year == year { @status = :failed }
+}

@@ -5,7 +5,7 @@
 // Don't take it again. Put a version in the save, and keep these rules for saves that have none.
 import ./calendar { FarmNumber, next_position, offer_for }
 import ./crops { Card }
-import ./game { Game, Move }
+import ./game { Game, Move, Version }
 import ./neighbors { Neighbor }
 import ./planting { Packet }
 
@@ -105,9 +105,12 @@ fn roll(edit dice: Fingerprint, sides: Int) -> Int {
 
 test "a thousand whole games replay with the crops, cards and bushels that they had" {
   set_time_limit(2m)
+  version = each(Version.before_orders, Version.with_orders)
   var found = Fingerprint {}, harvested = Set<Packet>(), ruined = Set<Packet>()
   for farm in 1..=1000 {
-    game = Game.replay(farm, moves_for(farm))
+    // Taking every order that there is changes none of it.
+    moves = moves_for(farm).flat_map(move => [move, :take_order])
+    game = Game.replay(farm, if version == :with_orders { moves } else { moves_for(farm) }, version)
     expect game.phase == :over
     found.add(game.bushels())
     for season in game.fields.flat_map(field => field.seasons) {
@@ -130,7 +133,7 @@ test "a thousand whole games replay with the crops, cards and bushels that they 
 fn farming_of(neighbor: Neighbor) -> u32 {
   var found = Fingerprint {}
   for farm in 1..=200 {
-    for season in neighbor.play(farm).fields.flat_map(field => field.seasons) {
+    for season in neighbor.play(farm, :before_orders).fields.flat_map(field => field.seasons) {
       found.add_packet(season.grown.packet)
       found.add_cards(season.grown.drawn)
     }
@@ -139,7 +142,7 @@ fn farming_of(neighbor: Neighbor) -> u32 {
   found.value
 }
 
-test "on two hundred farms, the neighbors sow and draw as they always have" {
+test "on two hundred farms without orders, the neighbors sow and draw as they always have" {
   set_time_limit(2m)
   expect Neighbor.all.map(neighbor => farming_of(neighbor))
     == [0x2a0b_e324, 0x4e9e_914a, 0xec38_80d6]

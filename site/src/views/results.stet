@@ -67,7 +67,7 @@ fn rank(game: Game) -> List<Standing> {
   standings.push(Standing { name: "You", habit: "went your own way", game, is_player: true })
   for neighbor in Neighbor.all {
     (name, habit) = introduce(neighbor)
-    standings.push(Standing { name, habit, game: neighbor.play(game.farm) })
+    standings.push(Standing { name, habit, game: neighbor.play(game.farm, game.version) })
   }
 
   standings.sorted_by(standing => -standing.game.bushels())
