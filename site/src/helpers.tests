@@ -9,7 +9,11 @@ pub const plan_in_order: List<Move> = [:place(0, 0), :place(1, 1), :place(2, 2),
 // clover.
 pub fn open_farm(farm: Int = 10, moves: List<Move> = []) -> BrowserTab {
   tab = open_tab("/")
-  tab.store(:local, "farm", json.fill(`{"farm": ?, "moves": ?}`, farm, moves))
+  tab.store(
+    :local,
+    "farm",
+    json.fill(`{"farm": ?, "version": "with_orders", "moves": ?}`, farm, moves),
+  )
   tab
 }
 
@@ -93,4 +97,17 @@ pub fn with_plain_summer(farm: Int, planned: List<Move>) -> List<Move> {
   }
 
   moves
+}
+
+// Farm 28 in year 4, played plainly until only Chapel Field's beans are left, with no cards drawn.
+// `answers` is what was done with the first order, which is for 28 beans.
+pub fn open_at_last_beans(answers: List<Move> = [:take_order]) -> BrowserTab {
+  var moves = plain_moves(28, years: 4)
+  while moves.last() is some(:end_year | :harvest(3) | :draw(3)) { _ = moves.pop() }
+  posted_at = plain_moves(28, years: 1).size
+  open_farm(28, moves[..posted_at] + answers + moves[posted_at..])
+}
+
+pub fn draw_to_bite(tab: BrowserTab, field: Int) {
+  while tab.count(css("#field-{field} [data-role=own_pest]")) == 0 { draw(tab, field, 1) }
 }

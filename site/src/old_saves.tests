@@ -1,5 +1,6 @@
 // An earlier version of the page stored the files in old_saves/, so never write them again.
 import test_tabs { BrowserTab, css, open_blank_tab }
+import ./helpers { harvest_all, sow_in_order }
 
 with test_tabs
 
@@ -33,4 +34,47 @@ test "a summer that an earlier version saved reopens with its crops and cards, a
   expect tab.texts(css(".barn strong")) == ["4"]
   tab.click("Draw from Oak Field")
   expect tab.is_visible("The snails got the pumpkins.")
+}
+
+fn play_bare_year(tab: BrowserTab) {
+  sow_in_order(tab)
+  harvest_all(tab)
+  tab.click("Next year")
+}
+
+test "a game that an earlier version saved in year 1 gets no order, even after a reload" {
+  tab = reopen(each(`{"farm":10}`, `{"farm":10,"moves":[{"place":[0,0]}]}`))
+  play_bare_year(tab)
+  tab.reload()
+  saved = tab.stored(:local, "farm")
+  tab.press("a")
+  expect tab.is_visible("Spring, year 2") and tab.count(css(".order")) == 0
+  expect tab.stored(:local, "farm") == saved
+}
+
+test "an old game's farm has orders when it's tried again" {
+  tab = reopen(farm_10)
+  tab.click("Try this farm again")
+  play_bare_year(tab)
+  expect tab.texts(css(".order strong")) == ["44 pumpkins by year 4"]
+}
+
+type Start = first_visit | damaged_save | link | new_farm | from_results
+
+test "every other way to start a game gives one that has orders, and keeps them" {
+  set_time_limit(2m)
+  tab = reopen(farm_10)
+  match Start.all[each(0..Start.all.size)] {
+    :first_visit => tab.store(:local, "farm", none)
+    :damaged_save => tab.store(:local, "farm", "nonsense")
+    :link => tab.visit("/?farm=28")
+    :new_farm => tab.click("New farm")
+    :from_results => tab.click("Start a new farm")
+  }
+
+  if tab.is_visible("Leave") { tab.click("Leave") }
+  tab.reload()
+  play_bare_year(tab)
+  tab.reload()
+  expect tab.is_visible("Take the order")
 }

@@ -5,15 +5,23 @@ import storage
 import widgets/dialog
 import widgets/toasts
 import ./rules/calendar { FarmNumber, FieldIndex, PacketIndex, field_count }
-import ./rules/game { Game, Move }
+import ./rules/game { Game, Move, Version }
 import ./rules/pauses { Pauses }
 
 // The pauses take no part in a replay. They're saved to hold in other tabs, and after a reload.
-data Saved { farm: FarmNumber, moves: List<Move> = [], pauses: Pauses = Pauses() }
+data Saved {
+  farm: FarmNumber,
+  version: Version = :before_orders,
+  moves: List<Move> = [],
+  pauses: Pauses = Pauses(),
+}
+
 Saved is Json
 
+fn new_game(farm: FarmNumber) -> Saved { Saved { farm, version: :with_orders } }
+
 var first_farm = random_farm()
-live saved = storage.slot("farm", Saved { farm: @first_farm }, on.outside_change: interrupt())
+live saved = storage.slot("farm", new_game(@first_farm), on.outside_change: interrupt())
 
 // The packet that has been picked up, and is waiting for a field.
 pub var held: PacketIndex? = none
@@ -21,7 +29,7 @@ pub var held: PacketIndex? = none
 // The fields whose Draw is waiting out a pause.
 pub var is_paused = [false; field_count]
 
-pub live game = Game.replay(@saved.value.farm, @saved.value.moves, :before_orders)
+pub live game = Game.replay(@saved.value.farm, @saved.value.moves, @saved.value.version)
 pub live held_packet = @held.map(index => @game.offer().packets[index])
 
 pub live can_advance =
@@ -84,7 +92,7 @@ pub action start_farm(farm: FarmNumber) {
   loop {
     shown = @saved.value
     if @game.is_begun() and not await agrees_to_leave() { return }
-    if save_over(shown, Saved { farm }) { return }
+    if save_over(shown, new_game(farm)) { return }
   }
 }
 
@@ -106,7 +114,7 @@ fn agrees_to_leave() -> Bool {
 
 // The results' own buttons need no question, since the player is looking at what will go.
 pub fn play_again(farm: FarmNumber) {
-  if @game.phase == :over { _ = save_over(@saved.value, Saved { farm }) }
+  if @game.phase == :over { _ = save_over(@saved.value, new_game(farm)) }
 }
 
 pub fn hold(packet: PacketIndex?) { @held = packet }
@@ -124,6 +132,11 @@ pub fn choose_field(field: FieldIndex) {
   } else {
     toasts.show("Pick a seed packet first, and then its field.")
   }
+}
+
+// Takes this spring's new order, or gives it back if it's taken.
+pub fn toggle_order() {
+  play(if @game.allows(:take_order) { :take_order } else { :give_back_order })
 }
 
 // Takes the main step of the season.

@@ -1,5 +1,6 @@
 // What the page calls things.
 import ./rules/crops { Card, Crop, Role, Stage }
+import ./rules/orders { Order, Terms }
 import ./rules/planting { Risk }
 import ./rules/soil { card_kinds, copies }
 
@@ -43,6 +44,8 @@ pub fn makeup(cards: [Card]) -> Text {
   kinds.map(kind => counted(copies(cards, kind), kind)).join(", ")
 }
 
+pub fn number(amount: Int) -> Text { "{amount}".replace("-", "−") }
+
 pub fn signed(amount: Int) -> Text {
   if amount < 0 { "−{-amount}" } else if amount > 0 { "+{amount}" } else { "0" }
 }
@@ -69,6 +72,12 @@ fn role_noun(crop: Crop, role: Role, count: Int) -> Text {
 }
 
 pub fn bushels(count: Int) -> Text { count.with_noun("bushel", "bushels") }
+
+pub fn order_title(terms: Terms) -> Text {
+  "{terms.size} {terms.crop.name} by year {terms.last_year + 1}"
+}
+
+pub fn progress(order: Order) -> Text { "{order.delivered} of {order.terms.size}" }
 
 // A percentage that had to be rounded says so.
 pub fn percent(risk: Risk) -> Text {

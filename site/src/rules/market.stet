@@ -20,6 +20,16 @@ pub fn Market.posted_in(self, year: Year) -> Order? {
   @orders.first_where(order => order.terms.first_year == year)
 }
 
+// The orders that are posted or open, or else were filled or failed in this year.
+pub fn Market.current_in(self, year: Year) -> List<Order> {
+  @orders.filter(order => match order.status {
+    :posted | :open => true
+    :passed => false
+    :filled(filled_in) => filled_in == year
+    :failed => order.terms.last_year == year
+  })
+}
+
 // Posts the next order, if this is its year.
 pub fn Market.post(edit self, farm: FarmNumber, year: Year) {
   index = OrderIndex.of(@orders.size) else return

@@ -1,6 +1,7 @@
-// The top of the page: the years so far, and the bushels in the barn.
+// The top of the page: the years so far, and the score.
 import ../rules/calendar { year_count }
 import ../session
+import ../words
 import ./toolbar { Toolbar }
 
 pub view Masthead() {
@@ -10,7 +11,9 @@ pub view Masthead() {
       <p>"Farm no. {session.game.farm}"</p>
     </hgroup>
     <Years/>
-    <p class="barn"><strong>{session.game.bushels()}</strong> <small>"bushels"</small></p>
+    <p class="barn">
+      <strong>{words.number(session.game.score())}</strong> <small>"bushels"</small>
+    </p>
     <Toolbar/>
   </header>
 }

@@ -1,4 +1,4 @@
-.prompt { display: flex; align-items: center; gap: 12px 24px }
+.prompt { display: flex; flex-wrap: wrap; align-items: center; gap: 8px 24px }
 
 p[role=status] { display: grid; flex: 1; margin: 0 }
 strong { font: bold 1.3rem/1.25 var(--font-heading) }
@@ -26,7 +26,7 @@ strong { font: bold 1.3rem/1.25 var(--font-heading) }
 button { min-width: 11.5rem; min-height: 44px; font-size: 1rem }
 
 @media (max-width: 900px) {
-  .prompt { flex-wrap: wrap }
+  .prompt { row-gap: 12px }
   .coming { flex-basis: 100%; order: -1 }
   .coming svg { width: 30px }
 }

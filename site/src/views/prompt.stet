@@ -3,6 +3,7 @@ import ../art/plants { PlantArt }
 import ../rules/calendar { Offer, year_count }
 import ../session
 import ../words
+import ./orders { OrderBoard }
 
 data Step { season: Text, advice: Text, button: Text }
 
@@ -37,6 +38,7 @@ pub view Prompt() {
     >
       {@step.button}
     </button>
+    <OrderBoard/>
   </div>
 }
 
@@ -72,6 +74,8 @@ fn growing_advice() -> Text {
 fn planning_advice() -> Text {
   if session.held_packet is some(packet) { return "Now choose a field for the {packet.crop.name}." }
   match session.game.plan.empty_fields() {
+    0 if session.game.allows(:take_order) =>
+      "Each field has a crop. If you sow without taking the new order, it goes."
     0 => "Each field has a crop. Sow them, or click a field to take its packet back."
     1 => "One more field needs a packet."
     4 => "Each field is a deck, and each crop changes it. Pick a seed packet below, then a field."

@@ -1,0 +1,66 @@
+// The orders that are posted or open, and those that were filled or failed this year.
+import ../art/plants { PlantArt }
+import ../rules/orders { Order, Terms, pay, penalty }
+import ../session
+import ../words
+
+pub view OrderBoard() {
+  live current = session.game.market.current_in(session.game.year)
+
+  if not @current.is_empty() {
+    <ul class="orders" aria-label="Market orders">
+      for order in @current key order.terms.first_year { <OrderCard order={order}/> }
+    </ul>
+  }
+}
+
+view OrderCard(order: Order) {
+  live is_new = session.game.phase == :planning and order.terms.first_year == session.game.year
+  live is_due = order.status == :open and order.terms.last_year == session.game.year
+
+  <li
+    class="order"
+    class.posted={order.status == :posted}
+    class.due={@is_due}
+    class.filled={order.status is :filled(_)}
+    class.failed={order.status == :failed}
+    data-tone={order.terms.crop}
+  >
+    <svg viewBox="-8 -6 56 56" aria-hidden="true"><PlantArt crop={order.terms.crop}/></svg>
+    <p class="gist" role="status">
+      <b class="news">{news(order, @is_due)}</b> " "
+      <strong>{words.order_title(order.terms)}</strong> " "
+      <span class="progress">{words.progress(order)}</span>
+    </p>
+    <SmallPrint terms={order.terms}/>
+    if @is_new {
+      <button class="answer" on.click={session.toggle_order()}>
+        if order.status == :posted { "Take the order" } else { "Give it back" }
+      </button>
+    }
+    <i style.width="{100 * order.delivered / order.terms.size}%"></i>
+  </li>
+}
+
+fn news(order: Order, is_due: Bool) -> Text {
+  match order.status {
+    :posted => "New order"
+    :open if is_due => "Due this year"
+    :open => "Taken"
+    :passed => "Passed"
+    :filled(_) => "Filled! {words.signed(pay)}"
+    :failed => "Failed! {words.signed(-penalty)}"
+  }
+}
+
+view SmallPrint(terms: Terms) {
+  <div class="terms">
+    <p>"Pays {pay} if filled, costs {penalty} if not"</p>
+    <p>"Packets: {packets_by_year(terms)}"</p>
+  </div>
+}
+
+fn packets_by_year(terms: Terms) -> Text {
+  counts = terms.packets
+  List.filled_by(counts.size, at => "{counts[at]} in year {terms.first_year + at + 1}").join(", ")
+}

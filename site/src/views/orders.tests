@@ -1,0 +1,86 @@
+import test_tabs { BrowserTab, css }
+import ../helpers { draw, open_at_last_beans, open_farm, plain_moves, sow_in_order }
+
+with test_tabs
+
+// These are live regions, so a screen reader announces each change.
+fn gists(tab: BrowserTab) -> List<Text> { tab.texts(css(".order [role=status]")) }
+
+fn score(tab: BrowserTab) -> Text { tab.texts(css(".barn strong"))[0] }
+
+test "year 1 has no order, and year 2 posts one with all its terms" {
+  expect gists(open_farm(28)) == []
+  tab = open_farm(28, plain_moves(28, years: 1))
+  expect gists(tab) == ["New order 28 beans by year 4 0 of 28"]
+  expect tab.texts(css(".order .terms p"))
+    == ["Pays 50 if filled, costs 40 if not", "Packets: 0 in year 2, 2 in year 3, 1 in year 4"]
+}
+
+test "an order is taken or given back by its button or by A, until the fields are sown" {
+  tab = open_farm(28, plain_moves(28, years: 1))
+  taken: List<Text> = ["Taken 28 beans by year 4 0 of 28"]
+  tab.click("Take the order")
+  expect gists(tab) == taken
+  tab.press("a")
+  tab.press("a")
+  tab.click("Give it back")
+  is_taken = each(true, false)
+  if is_taken { tab.press("a") }
+  sow_in_order(tab)
+  for keys in ["a", "q w e r s a"] {
+    for key in keys.words() { tab.press(key) }
+    expect gists(tab) == if is_taken { taken } else { [] }
+    expect tab.count(css(".answer")) == 0
+  }
+
+  expect tab.is_visible("Spring, year 3")
+}
+
+test "a full plan warns that sowing lets an untaken order go" {
+  tab = open_farm(28, plain_moves(28, years: 1) + helpers.plan_in_order)
+  expect tab.has_text(css(".advice"), "If you sow without taking the new order, it goes.")
+  tab.press("a")
+  expect tab.has_text(css(".advice"), "Sow them")
+}
+
+test "a harvest that fills an order pays at once, and that's shown until the year ends" {
+  tab = open_at_last_beans()
+  expect gists(tab) == ["Due this year 28 beans by year 4 0 of 28"] and score(tab) == "65"
+  helpers.draw_to_bite(tab, 3)
+  expect tab.is_visible("Risk 1 in 2")
+  tab.click("Harvest 28 from Chapel Field")
+  expect score(tab) == "143" and tab.texts(css(".years b"))[3] == "50"
+  expect tab.texts(css(".outcome strong")) == ["8 bushels", "5 bushels", "9 bushels", "28 bushels"]
+  tab.reload()
+  expect gists(tab) == ["Filled! +50 28 beans by year 4 28 of 28"] and score(tab) == "143"
+  tab.click("Next year")
+  expect gists(tab) == [] and score(tab) == "143"
+}
+
+test "an order fails when its last crop is ruined, and that's shown until the year ends" {
+  tab = open_at_last_beans()
+  helpers.draw_to_bite(tab, 3)
+  draw(tab, 3, 1)
+  expect tab.is_visible("The crows got the beans.")
+  expect gists(tab) == ["Failed! −40 28 beans by year 4 0 of 28"] and score(tab) == "25"
+  tab.click("Next year")
+  expect gists(tab) == [] and score(tab) == "25"
+}
+
+test "an order that was taken and given back costs nothing" {
+  tab = open_at_last_beans(answers: [:take_order, :give_back_order])
+  helpers.draw_to_bite(tab, 3)
+  draw(tab, 3, 1)
+  expect tab.is_visible("The crows got the beans.") and gists(tab) == [] and score(tab) == "65"
+}
+
+test "an order that's filled early is shown for just that year" {
+  set_time_limit(2m)
+  tab = open_farm(3616, plain_moves(3616, years: 2, taken: [1]) + helpers.plan_in_order)
+  tab.click("Sow the fields")
+  for field in 0..4 { helpers.draw_to_bite(tab, field) }
+  helpers.harvest_all(tab)
+  expect tab.is_visible("Autumn, year 3") and tab.texts(css(".news")) == ["Filled! +50"]
+  tab.click("Next year")
+  expect tab.texts(css(".news")) == ["New order"]
+}
