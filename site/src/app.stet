@@ -22,7 +22,7 @@ view Page() {
     <Masthead/>
     if session.game.phase == :over {
       <Results game={session.game}/>
-      <Almanac fields={session.game.fields}/>
+      <Almanac game={session.game}/>
     } else {
       <Prompt/>
       <div class="fields">

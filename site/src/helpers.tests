@@ -50,6 +50,10 @@ pub fn harvest_all(tab: BrowserTab) {
 
 // Opens farm 10 as this neighbor would have left it after some years.
 pub fn open_as(neighbor: Neighbor, years: Int = 12) -> BrowserTab {
+  open_farm(moves: moves_of(neighbor, years))
+}
+
+pub fn moves_of(neighbor: Neighbor, years: Int = 12) -> List<Move> {
   var game = Game(10), moves = List<Move>()
   while game.year < years and game.phase != :over {
     for move in neighbor.next_moves(game) {
@@ -58,7 +62,7 @@ pub fn open_as(neighbor: Neighbor, years: Int = 12) -> BrowserTab {
     }
   }
 
-  open_farm(moves: moves)
+  moves
 }
 
 // Plays farm 10's first year, for 6 bushels of wheat, ruined pumpkins, 16 of cabbages and 2 of
@@ -110,4 +114,8 @@ pub fn open_at_last_beans(answers: List<Move> = [:take_order]) -> BrowserTab {
 
 pub fn draw_to_bite(tab: BrowserTab, field: Int) {
   while tab.count(css("#field-{field} [data-role=own_pest]")) == 0 { draw(tab, field, 1) }
+}
+
+pub fn table_rows(tab: BrowserTab, columns: Int) -> List<Text> {
+  tab.texts(css("tbody td, tbody th")).chunks(columns).map(row => row.join(", "))
 }

@@ -23,6 +23,14 @@ test "a finished game that an earlier version saved reopens with the same result
   expect tab.texts(css(".verdict h2")) == ["{total} bushels"]
 }
 
+test "an old game's neighbors score what they did, and its results have no orders" {
+  tab = reopen(farm_10)
+  expect tab.texts(css(".standings strong, .standings b"))
+    == ["Old Mabel", "386", "Timid Tilly", "296", "Hasty Hal", "134", "You", "64"]
+  expect tab.count(css("#all-orders, .breakdown")) == 0
+  expect tab.texts(css("[role=tab]")) == ["Charts", "Ledger"]
+}
+
 test "a summer that an earlier version saved reopens with its crops and cards, and can go on" {
   tab = reopen(
     `{"farm":10,"moves":[{"place":[4,0]},{"take_back":0},{"place":[0,1]},{"place":[1,0]},`

@@ -23,7 +23,7 @@ pub action copy_challenge() {
   skip if running
 
   link = "{window.origin}/?farm={session.game.farm}"
-  boast = "I grew {words.bushels(session.game.bushels())} in Four Fields, Four Decks."
+  boast = "I scored {words.bushels(session.game.score())} in Four Fields, Four Decks."
   if await Clipboard.write("{boast} Try the same farm: {link}") {
     toasts.show("Copied your score, and a link to this farm.", kind: :success)
   } else {

@@ -71,7 +71,11 @@ fn role_noun(crop: Crop, role: Role, count: Int) -> Text {
   }
 }
 
-pub fn bushels(count: Int) -> Text { count.with_noun("bushel", "bushels") }
+pub fn bushels(count: Int) -> Text { 
+  (if count < 0 { "−" } else { "" }) + count.abs().with_noun("bushel", "bushels")
+}
+
+expect [-136, -1, 0, 1].map(bushels) == ["−136 bushels", "−1 bushel", "0 bushels", "1 bushel"]
 
 pub fn order_title(terms: Terms) -> Text {
   "{terms.size} {terms.crop.name} by year {terms.last_year + 1}"

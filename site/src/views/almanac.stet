@@ -1,28 +1,31 @@
 // The record of the years so far.
 import widgets/tabs
 import ../rules/field { Field }
+import ../rules/game { Game }
 import ../rules/soil { card_kinds }
 import ../words
 import ./cards { CardFace }
 import ./chart { FieldChart, Scale }
 import ./ledger { Ledger }
+import ./order_book { Farmer, OrderBook }
 
 table Leaf | title: Str {
   charts   | "Charts"
   ledger   | "Ledger"
+  orders   | "Orders"
 }
 
-pub view Almanac(fields: List<Field>) {
+pub view Almanac(game: Game) {
   var leaf = Leaf.charts
 
-  if fields.all(field => field.seasons.is_empty()) {
+  if game.fields.all(field => field.seasons.is_empty()) {
     <p class="empty">"Your yields and soils will be charted here after the first harvest."</p>
   } else {
     <div>
       <tabs.Tabs
         id="almanac"
         aria-label="Records"
-        items={Leaf.all}
+        items={Leaf.all.filter(it => it != :orders or game.version == :with_orders)}
         selected={@leaf}
         on.select={@leaf = value}
       >
@@ -30,8 +33,9 @@ pub view Almanac(fields: List<Field>) {
       </tabs.Tabs>
       <tabs.Panel id="almanac">
         match @leaf {
-          :charts => <Charts fields={fields}/>
-          :ledger => <Ledger farm_fields={fields}/>
+          :charts => <Charts fields={game.fields}/>
+          :ledger => <Ledger farm_fields={game.fields}/>
+          :orders => <OrderBook label="Your orders" farmers={[Farmer { name: "You", game: copy game }]}/>
         }
       </tabs.Panel>
     </div>

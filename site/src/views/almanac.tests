@@ -1,5 +1,5 @@
 import test_tabs { css, role, wait }
-import ../helpers { open_farm, play_first_year }
+import ../helpers { open_farm, plain_moves, play_first_year, table_rows }
 
 with test_tabs
 
@@ -47,10 +47,30 @@ test "the ledger has the same figures" {
   play_first_year(tab)
   tab.click("Almanac")
   tab.click("Ledger")
-  expect tab.texts(css("tbody td, tbody th")).chunks(8).map(row => row.join(", ")) == [
+  expect table_rows(tab, 8) == [
     "1, Home Field, Wheat, Harvested, 6, 7, 3, 3",
     "1, Oak Field, Pumpkins, Ruined, 0, 5, 5, 3",
     "1, Mill Field, Cabbages, Harvested, 16, 5, 2, 2",
     "1, Chapel Field, Potatoes, Harvested, 2, 6, 1, 4",
   ]
+}
+
+test "the almanac lists the player's orders so far, and none that are still to come" {
+  tab = open_farm(28, plain_moves(28, years: 7, taken: [1, 3]))
+  tab.click("Almanac")
+  tab.click("Orders")
+  expect table_rows(tab, 2) == [
+    "28 beans by year 4, Filled",
+    "84 wheat by year 6, Passed",
+    "24 pumpkins by year 8, Open 0 of 24",
+    "40 potatoes by year 10, Posted",
+  ]
+}
+
+test "in year 1, the almanac says when the first order comes" {
+  tab = open_farm()
+  play_first_year(tab)
+  tab.click("Almanac")
+  tab.click("Orders")
+  expect tab.is_visible("The first order is posted in year 2.")
 }

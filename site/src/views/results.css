@@ -14,6 +14,7 @@ p { margin: 0 }
 .place { font: italic 1.4rem/1.2 var(--font-heading) }
 h2 { margin: 0 0 6px; font-size: 3.2rem; line-height: 1.1; color: #ffd75e }
 h3 { margin: 0 0 8px; font-size: 1.05rem; color: inherit }
+.breakdown { margin-bottom: 6px; font-weight: 600 }
 .summary { max-width: 26rem }
 .summary, small { color: var(--straw) }
 

@@ -4,6 +4,7 @@ import ../rules/neighbors { Neighbor }
 import ../session
 import ../sharing
 import ../words
+import ./order_book { Farmer, OrderBook }
 
 data Standing { key name: Text, habit: Text, game: Game, is_player: Bool = false }
 
@@ -22,12 +23,17 @@ table verdict(neighbors_ahead: Int) -> Str {
 
 pub view Results(game: Game) {
   live standings = rank(game)
-  live ahead = @standings.count(standing => standing.game.bushels() > game.bushels())
+  live ahead = @standings.count(standing => standing.game.score() > game.score())
 
   <section class="results" aria-label="Results">
     <div class="verdict" tabindex="-1" autofocus>
       <p class="place">{verdict(@ahead)}</p>
-      <h2>{words.bushels(game.bushels())}</h2>
+      <h2>{words.bushels(game.score())}</h2>
+      if game.version == :with_orders {
+        <p class="breakdown">
+          "{game.bushels()} harvested + {game.market.paid()} paid − {game.market.penalties()} in penalties"
+        </p>
+      }
       <p class="summary">{summary(game)}</p>
       <div class="row again">
         <button class="next" on.click={session.play_again(session.random_farm())}>
@@ -41,11 +47,19 @@ pub view Results(game: Game) {
       <h3>"Your neighbors had the same soil and the same seed"</h3>
       <ol class="standings">
         for standing in @standings {
-          <StandingRow standing={standing} most={@standings[0].game.bushels()}/>
+          <StandingRow standing={standing} most={@standings[0].game.score()}/>
         }
       </ol>
     </div>
   </section>
+  if game.version == :with_orders {
+    <div id="all-orders">
+      <OrderBook
+        label="Everyone's orders"
+        farmers={@standings.map(it => Farmer { name: it.name, game: it.game })}
+      />
+    </div>
+  }
 }
 
 view StandingRow(standing: Standing, most: Int) {
@@ -56,8 +70,9 @@ view StandingRow(standing: Standing, most: Int) {
         "{standing.habit} and left {words.counted(standing.game.nutrients(), :nutrient)}"
       </small>
     </span>
-    <b>{standing.game.bushels()}</b>
-    <i style.width="{100 * standing.game.bushels() / max(most, 1)}%"></i>
+    <b>{words.number(standing.game.score())}</b>
+    // A score below zero has no bar.
+    <i style.width="{100 * max(standing.game.score(), 0) / max(most, 1)}%"></i>
   </li>
 }
 
@@ -70,7 +85,7 @@ fn rank(game: Game) -> List<Standing> {
     standings.push(Standing { name, habit, game: neighbor.play(game.farm, game.version) })
   }
 
-  standings.sorted_by(standing => -standing.game.bushels())
+  standings.sorted_by(standing => -standing.game.score())
 }
 
 fn summary(game: Game) -> Text {

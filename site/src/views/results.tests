@@ -1,12 +1,13 @@
 import test_tabs { css }
-import ../helpers { open_as }
+import ../helpers { open_as, open_farm, plain_moves, table_rows }
 
 with test_tabs
 
 test "a player who farms just as Tilly does ties with her, between Mabel and Hal" {
   tab = open_as(:tilly)
   expect tab.texts(css(".standings strong")) == ["Old Mabel", "You", "Timid Tilly", "Hasty Hal"]
-  scores = [Neighbor.mabel, :tilly, :tilly, :hal].map(neighbor => "{neighbor.play(10).bushels()}")
+  scores =
+    [Neighbor.mabel, :tilly, :tilly, :hal].map(neighbor => words.number(neighbor.play(10).score()))
   expect tab.texts(css(".standings b")) == scores
   left_by_hal = words.counted(Neighbor.hal.play(10).nutrients(), :nutrient)
   expect tab.is_visible("never thought of next year and left {left_by_hal}")
@@ -16,4 +17,55 @@ test "a player who farms just as Tilly does ties with her, between Mabel and Hal
 
 test "a tie for first place is a win" {
   expect open_as(:mabel).is_visible("The best farm in the valley")
+}
+
+test "the results split the score, and the charts count only harvests" {
+  set_time_limit(2m)
+  (taken, score, breakdown) = if each(true, false) {
+    ([1, 2, 3, 4, 5][..], "110", "220 harvested + 50 paid − 160 in penalties")
+  } else {
+    ([1, 5][..], "320", "220 harvested + 100 paid − 0 in penalties")
+  }
+
+  tab = open_farm(28, plain_moves(28, taken: taken))
+  expect tab.texts(css(".barn strong, .verdict h2, .breakdown, .player b"))
+    == [score, "{score} bushels", breakdown, score]
+  expect tab.texts(css("figcaption span")) == [27, 9, 48, 136].map(total => "{total} bushels")
+  expect tab.texts(css(".years b")).filter_map(figure => figure.to_int()).sum() == 220
+}
+
+test "the results list what each farmer made of each order" {
+  tab = open_farm(28, plain_moves(28, taken: [1, 2, 3, 4, 5]))
+  expect tab.texts(css("#all-orders thead th"))
+    == ["Order", "Old Mabel", "Timid Tilly", "Hasty Hal", "You"]
+  expect table_rows(tab, 5) == [
+    "28 beans by year 4, Passed, Passed, Failed 4 of 28, Filled",
+    "84 wheat by year 6, Filled, Passed, Failed 43 of 84, Failed 13 of 84",
+    "24 pumpkins by year 8, Filled, Passed, Filled, Failed 0 of 24",
+    "40 potatoes by year 10, Filled, Passed, Failed 12 of 40, Failed 11 of 40",
+    "44 potatoes by year 12, Failed 30 of 44, Passed, Failed 3 of 44, Failed 41 of 44",
+  ]
+}
+
+test "a score below zero is shown, ranked and shared as it is" {
+  tab = open_farm(10, plain_moves(10, taken: [1, 2, 3, 4, 5]))
+  expect tab.texts(css(".barn strong, .verdict h2, .player b")) == ["−136", "−136 bushels", "−136"]
+  expect tab.texts(css(".standings strong"))[3] == "You" and tab.is_visible("Twelve lean years")
+  expect tab.texts(css(".standings b"))[1] == "296"
+  expect tab.attribute(css(".player i"), "style")?.starts_with("width: 0%") == true
+  tab.click("Challenge a friend")
+  expect tab.copied()?.starts_with("I scored −136 bushels in") == true
+}
+
+test "a player who takes no orders scores just their harvests" {
+  tab = open_farm(10, plain_moves(10))
+  expect tab.texts(css(".player b")) == ["64"] and tab.texts(css(".standings b"))[1] == "296"
+}
+
+test "the ranking goes by scores, and not by harvests" {
+  // This player harvests just what Tilly does, and fails orders that she passes.
+  moves = helpers.moves_of(:tilly).flat_map(move => [move, :take_order])
+  tab = open_farm(moves: moves)
+  expect tab.has_text(css(".breakdown"), "296 harvested") and tab.is_visible("Third in the valley")
+  expect tab.texts(css(".standings strong")) == ["Old Mabel", "Timid Tilly", "You", "Hasty Hal"]
 }

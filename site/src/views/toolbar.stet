@@ -33,7 +33,7 @@ pub view Toolbar() {
   </div>
   if @open_book == :rules { <BookDialog title="How to play"><Help/></BookDialog> }
   if @open_book == :almanac {
-    <BookDialog title="The almanac"><Almanac fields={session.game.fields}/></BookDialog>
+    <BookDialog title="The almanac"><Almanac game={session.game}/></BookDialog>
   }
 }
 
