@@ -43,6 +43,20 @@ p { margin: 0 }
 .choices .draw[aria-disabled=true] { opacity: 0.4; filter: none; translate: none; box-shadow: none }
 .harvest { background: #edbe3f }
 
+.outlook {
+  align-content: center;
+  min-height: calc(2lh + 4px);
+  padding: 2px 6px;
+  border-radius: 6px;
+  background: #ffffff1c;
+  font-size: 0.82rem;
+  line-height: 1.25;
+  text-align: center;
+  text-wrap: balance;
+}
+
+.enough { background: #bfe39a; color: var(--ink) }
+
 /* It keeps its line when it's empty, so that the fields below don't jump. */
 .shortfall {
   min-height: 1lh;
@@ -95,5 +109,6 @@ p { margin: 0 }
   .risk p { font-size: 0.92rem }
   .choices { grid-template-columns: 2fr 3fr; gap: 5px }
   .choices button { font-size: 0.88rem }
+  .outlook { padding-inline: 2px; font-size: 0.72rem }
   .outcome strong { font-size: 1.5rem }
 }

@@ -2,6 +2,7 @@
 import ../rules/calendar { FieldIndex }
 import ../rules/crops { Card }
 import ../rules/field { Season }
+import ../rules/orders { Order }
 import ../rules/planting { Packet, Planting, Risk }
 import ../session
 import ../words
@@ -32,6 +33,11 @@ pub view GrowingField(index: FieldIndex, planting: Planting) {
       </button>
     </div>
   </div>
+  if session.game.market.order_wanting(planting.packet.crop) is some(order) {
+    <p class="outlook" class.enough={order.short_after(planting.bushels()) == 0}>
+      {outlook(order, planting.bushels())}
+    </p>
+  }
   <div class="shortfall">
     if planting.shortfall() > 0 { <p>"{words.bushels(planting.shortfall())} to make up"</p> }
   </div>
@@ -61,6 +67,14 @@ fn hint(planting: Planting) -> Text {
   pest = words.singular(:pest(planting.packet.crop))
   if not planting.pile.has(:nutrient) { return "No nutrients are left to draw." }
   if planting.bites() == 0 { "It can survive one {pest}." } else { "One more {pest} ruins it." }
+}
+
+fn outlook(order: Order, bushels: Int) -> Text {
+  name = "the year {order.terms.last_year + 1} order"
+  match order.short_after(bushels) {
+    0 => "Harvesting now would fill {name}."
+    short => "Harvesting now would leave {name} {short} short."
+  }
 }
 
 // The meter has a notch for each card that's left.

@@ -14,6 +14,7 @@ p { max-width: none }
 }
 
 .seasons p { margin: 0 }
+.market p { margin: 6px 0 0 }
 h3 { margin: 0 0 4px; font-size: 1.2rem }
 
 .pests {

@@ -2,6 +2,8 @@
 import widgets/shortcuts { KeyCaps }
 import ../art/plants { PlantArt }
 import ../rules/crops { Crop }
+import ../rules/orders { pay, penalty }
+import ../session
 import ../words
 import ./cards { CardFace }
 
@@ -49,11 +51,37 @@ pub view Help() {
     " is what a crop would yield over many tries, ruins included, if you always stopped at the "
     "best moment."
   </p>
+  <OrderRules/>
   <dl class="keys">
     <Keys keys="q w e r t">"Pick a packet, or harvest a field"</Keys>
     <Keys keys="1 2 3 4">"Plant a field, or draw from it"</Keys>
+    <Keys keys="a">"Take a new order, or give it back"</Keys>
     <Keys keys="s">"Sow, draw while it's safe, or go on"</Keys>
   </dl>
+}
+
+view OrderRules() {
+  <div class="market">
+    <h3>"Market orders"</h3>
+    if session.game.version == :before_orders {
+      <p><strong>"This game was begun before there were orders. Your next will have them."</strong></p>
+    }
+    <p>
+      "An order is posted in the spring of years 2, 4, 6, 8 and 10, and runs for that year and the "
+      "next two. It's for the crop whose good year is the last of those, and asks for four times "
+      "the bushels per nutrient of all that crop's packets in the three. Until you sow that first "
+      "spring, you can take it or give it back. One that you don't take goes, and costs nothing."
+    </p>
+    <p>
+      "A harvest counts toward your open order for its crop, and still counts in your score. With "
+      "two such orders, the sooner gets what it needs and the other gets the rest. Nothing is kept "
+      "for later orders, and a ruined crop gives nothing."
+    </p>
+    <p>
+      "A filled order pays {pay} more bushels at once. One that's still short when its last year's "
+      "fourth crop is in or lost fails, and costs {penalty}, even if that takes you below zero."
+    </p>
+  </div>
 }
 
 view Keys(keys: Str, children: view()) {

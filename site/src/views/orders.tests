@@ -1,5 +1,6 @@
 import test_tabs { BrowserTab, css }
 import ../helpers { draw, open_at_last_beans, open_farm, plain_moves, sow_in_order }
+import ../rules/game { Move }
 
 with test_tabs
 
@@ -83,4 +84,45 @@ test "an order that's filled early is shown for just that year" {
   expect tab.is_visible("Autumn, year 3") and tab.texts(css(".news")) == ["Filled! +50"]
   tab.click("Next year")
   expect tab.texts(css(".news")) == ["New order"]
+}
+
+test "a crop's packets are marked while an order for it is taken" {
+  tab = open_farm(28, plain_moves(28, years: 3, taken: [1]))
+  marked = css(".packet:has(.wanted) strong")
+  expect tab.texts(marked) == ["Beans"]
+  tab.press("a")
+  expect tab.texts(marked) == ["Wheat", "Wheat", "Beans"]
+  tab.press("a")
+  expect tab.texts(marked) == ["Beans"]
+}
+
+test "a wanted crop's field says what harvesting now would do for its order" {
+  tab = open_at_last_beans()
+  offer = css(".harvest, .outlook")
+  draw(tab, 3, 12)
+  expect tab.texts(offer) == ["Harvest 26", "Harvesting now would leave the year 4 order 2 short."]
+  draw(tab, 3, 1)
+  expect tab.texts(offer) == ["Harvest 29", "Harvesting now would fill the year 4 order."]
+  helpers.draw_to_bite(tab, 3)
+  expect tab.texts(offer) == ["Harvest 28", "Harvesting now would fill the year 4 order."]
+}
+
+test "with two orders for its crop, a field speaks of the sooner, and its harvest goes to both" {
+  spring: List<Move> = [:take_order, :place(0, 0), :place(1, 1), :place(3, 2), :place(2, 3), :sow]
+  tab = open_farm(16, plain_moves(16, years: 3, taken: [1]) + spring)
+  expect tab.texts(css(".outlook")) == ["Harvesting now would leave the year 4 order 10 short."]
+  helpers.draw_to_bite(tab, 2)
+  tab.click("Harvest 11 from Mill Field")
+  expect gists(tab)
+    == ["Filled! +50 28 beans by year 4 28 of 28", "Taken 32 beans by year 6 1 of 32"]
+}
+
+test "the rules explain orders, and say when a game is too old to have them" {
+  tab = open_farm()
+  is_old = each(false, true)
+  if is_old { tab.store(:local, "farm", `{"farm": 10}`) }
+  tab.click("Rules")
+  expect tab.has_text(css(".market"), "A filled order pays 50 more bushels at once.")
+  expect tab.has_text(css(".market"), "begun before there were orders") == is_old
+  expect tab.is_visible("Take a new order, or give it back")
 }

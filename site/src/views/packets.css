@@ -32,9 +32,9 @@
   box-shadow: 0 0 0 3px var(--foreground), 0 10px 18px #2e211550;
 }
 
-.placed:not([aria-pressed=true]) > :not(.tag) { opacity: 0.55 }
+.placed:not([aria-pressed=true]) > :not(.tag, .wanted) { opacity: 0.55 }
 
-.tag {
+.tag, .wanted {
   position: absolute;
   top: -9px;
   right: 8px;
@@ -45,6 +45,8 @@
   font-size: 0.75rem;
   font-weight: 600;
 }
+
+.wanted { right: auto; left: 4px; padding-inline: 6px; background: #a82a17 }
 
 .flap {
   display: flex;
@@ -117,7 +119,7 @@ small { color: #6f5d46; font-size: 0.75rem }
     grid-template-columns: repeat(5, minmax(0, 1fr));
     gap: var(--between);
     margin-top: var(--print-room);
-    padding-block: 8px 6px;
+    padding-block: 8px 13px;
     overflow: visible;
   }
 
@@ -140,6 +142,8 @@ small { color: #6f5d46; font-size: 0.75rem }
     text-align: center;
     white-space: normal;
   }
+
+  .wanted { inset: auto 8px -11px; padding: 1px; font-size: 0.65rem; line-height: 1; text-align: center }
 
   .small-print {
     position: absolute;
