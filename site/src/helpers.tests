@@ -119,3 +119,19 @@ pub fn draw_to_bite(tab: BrowserTab, field: Int) {
 pub fn table_rows(tab: BrowserTab, columns: Int) -> List<Text> {
   tab.texts(css("tbody td, tbody th")).chunks(columns).map(row => row.join(", "))
 }
+
+pub type Press = click | double_click | double_tap
+
+pub fn Press.make(self, tab: BrowserTab, button: Str) {
+  match self {
+    :click => tab.click(button)
+    :double_click => tab.double_click(button)
+    :double_tap => {
+      box = tab.bounding_box(button)
+      for _ in 0..2 {
+        tab.finger_down(css("html"), box.x + box.width / 2.0, box.y + box.height / 2.0)
+        tab.finger_up()
+      }
+    }
+  }
+}

@@ -3,6 +3,7 @@ import ../art/plants { PlantArt }
 import ../rules/orders { Order, Terms, pay, penalty }
 import ../session
 import ../words
+import ./toggle { ToggleButton }
 
 pub view OrderBoard() {
   live current = session.game.market.current_in(session.game.year)
@@ -34,9 +35,9 @@ view OrderCard(order: Order) {
     </p>
     <SmallPrint terms={order.terms}/>
     if @is_new {
-      <button class="answer" on.click={session.toggle_order()}>
+      <ToggleButton class="answer" on.press={session.toggle_order()}>
         if order.status == :posted { "Take the order" } else { "Give it back" }
-      </button>
+      </ToggleButton>
     }
     <i style.width="{100 * order.delivered / order.terms.size}%"></i>
   </li>

@@ -1,5 +1,5 @@
-import test_tabs { BrowserTab, css }
-import ../helpers { draw, open_at_last_beans, open_farm, plain_moves, sow_in_order }
+import test_tabs { BrowserTab, css, wait }
+import ../helpers { Press, draw, open_at_last_beans, open_farm, plain_moves, sow_in_order }
 import ../rules/game { Move }
 
 with test_tabs
@@ -125,4 +125,23 @@ test "the rules explain orders, and say when a game is too old to have them" {
   expect tab.has_text(css(".market"), "A filled order pays 50 more bushels at once.")
   expect tab.has_text(css(".market"), "begun before there were orders") == is_old
   expect tab.is_visible("Take a new order, or give it back")
+}
+
+test "a double click or tap on an order's button counts once" {
+  set_time_limit(2m)
+  press = Press.all[each(0..Press.all.size)]
+  tab = open_farm(10, plain_moves(10, years: 1))
+  for (button, news) in [("Take the order", "Taken"), ("Give it back", "New order")] {
+    press.make(tab, button)
+    wait(1s)
+    expect gists(tab) == ["{news} 44 pumpkins by year 4 0 of 44"]
+  }
+}
+
+test "two quick presses of Enter take an order and give it back, and the focus stays" {
+  tab = open_farm(10, plain_moves(10, years: 1))
+  tab.press_in("Take the order", "enter")
+  expect tab.is_focused("Give it back")
+  tab.press("enter")
+  expect tab.is_focused("Take the order")
 }

@@ -7,6 +7,7 @@ import ../rules/planting { Packet, Planting }
 import ../session
 import ../words
 import ./cards { Changes, Spread }
+import ./toggle { ToggleButton }
 
 pub view PlanningField(index: FieldIndex, field: Field) {
   <Slot index={index} field={field}/>
@@ -27,12 +28,12 @@ view Slot(index: FieldIndex, field: Field) {
   live planned = session.game.planned_for(index)
   live shown = if session.held_packet is none { @planned } else { session.held_packet }
 
-  <button
+  <ToggleButton
     class="plain slot"
     class.inviting={session.held is not none}
     class.filled={@planned is not none}
     data-tone={@planned?.crop}
-    on.click={session.choose_field(index)}
+    on.press={session.choose_field(index)}
   >
     <span class="sr-only">"{words.field_names[index]}: "</span>
     <strong>{slot_title(session.held_packet, @planned)}</strong>
@@ -46,7 +47,7 @@ view Slot(index: FieldIndex, field: Field) {
     if @planned is not none and session.held is none {
       <span class="remove"><Icon name={icons.x}/><span class="sr-only">"Take back"</span></span>
     }
-  </button>
+  </ToggleButton>
 }
 
 fn slot_title(held: Packet?, planned: Packet?) -> Text {

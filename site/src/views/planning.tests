@@ -1,5 +1,5 @@
-import test_tabs { css }
-import ../helpers { open_farm, plan_in_order, plant }
+import test_tabs { css, wait }
+import ../helpers { Press, open_farm, plan_in_order, plant }
 
 with test_tabs
 
@@ -69,4 +69,28 @@ test "sowing waits for all four fields, and a half-made plan outlasts a reload" 
   expect tab.is_disabled("Sow the fields") and tab.is_visible("One more field needs a packet.")
   plant(tab, 4, 3)
   expect tab.is_enabled("Sow the fields")
+}
+
+test "a double click or tap on a slot counts once, whether it plants, replaces or takes back" {
+  set_time_limit(2m)
+  press = Press.all[each(0..Press.all.size)]
+  tab = open_farm()
+  for (key, planted) in [("q", "Wheat"), ("q", "Wheat"), ("t", "Clover"), ("escape", "Bare soil")] {
+    tab.press(key)
+    press.make(tab, css("#field-0 .slot"))
+    wait(1s)
+    expect tab.texts(css("#field-0 .slot strong")) == [planted]
+    expect not tab.is_visible("Pick a seed packet first, and then its field.")
+    expect tab.is_focused(css("#field-0 .slot"))
+  }
+}
+
+test "two quick presses of a key on a slot both count" {
+  tab = open_farm()
+  key = each("1", "enter", "space")
+  tab.press("q")
+  for planted in ["Wheat", "Bare soil"] {
+    tab.press_in(css("#field-0 .slot"), key)
+    expect tab.texts(css("#field-0 .slot strong")) == [planted]
+  }
 }

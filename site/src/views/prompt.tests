@@ -1,6 +1,6 @@
 import json { Json }
 import test_tabs { BrowserTab, css, wait }
-import ../helpers { open_as, open_farm, plan_in_order, play_first_year }
+import ../helpers { Press, open_as, open_farm, plan_in_order, play_first_year }
 import ../rules/game { Move }
 
 with test_tabs
@@ -59,22 +59,6 @@ test "on each button that moves the game on, a double click or tap does just wha
 
   expect saves[0].moves != moves
   expect saves == List.filled(3, saves[0])
-}
-
-type Press = click | double_click | double_tap
-
-fn Press.make(self, tab: BrowserTab, button: Str) {
-  match self {
-    :click => tab.click(button)
-    :double_click => tab.double_click(button)
-    :double_tap => {
-      box = tab.bounding_box(button)
-      for _ in 0..2 {
-        tab.finger_down(css("html"), box.x + box.width / 2.0, box.y + box.height / 2.0)
-        tab.finger_up()
-      }
-    }
-  }
 }
 
 test "by the keyboard, two quick presses of S or Enter sow and then draw, and the focus stays" {
