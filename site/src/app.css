@@ -37,6 +37,10 @@ main {
   [data-phase=planning] .fields { min-height: 412px }
 }
 
+@media (min-width: 1101px) and (min-height: 781px) and (max-height: 900px) {
+  [data-phase=planning]:has(:global(.orders)) .fields { min-height: 357px }
+}
+
 @media (max-height: 780px) {
   main { gap: 8px; padding-top: 6px }
 }
@@ -46,7 +50,9 @@ main {
   .fields { grid-template-columns: 1fr 1fr; gap: 8px }
 }
 
-/* At the foot of a phone's screen, a toast would cover the packets. */
 @media (max-width: 560px) {
+  main:has(:global(.orders)) { gap: 8px; padding-top: 6px }
+
+  /* At the foot of a phone's screen, a toast would cover the packets. */
   [data-phase=planning] .notes { --toasts-inset: 8px 10px auto auto }
 }

@@ -1,6 +1,6 @@
-// Spring on a phone's screen of 390 by 800.
+// Spring on a phone's screen of 390 by 800, and on a laptop's of 1366 by 768.
 import test_tabs { BoundingBox, BrowserTab, css, open_blank_tab }
-import ./helpers { open_farm }
+import ./helpers { open_at_last_beans, open_farm, plain_moves }
 import ./rules/game { Move }
 
 with test_tabs
@@ -89,5 +89,63 @@ test "it all still fits with a huge deck or five kinds of pest, whichever packet
   for index in 0..5 {
     expect read_packet(tab, index).size >= 5
     expect tab.bounding_boxes(css(".slot, .packet")) == targets
+  }
+}
+
+// Year 10's spring, with one order due and another new. Farm 36,255's have the longest titles.
+fn with_two_orders() -> (Int, List<Move>) {
+  (farm, packets) = each((1, [4; 10]), (18, [4, 3, 4, 3, 3, 3, 3, 2, 2, 1]), (36_255, [0; 10]))
+  (farm, years_of(packets).flat_map(move => [move, :take_order]) + [:give_back_order])
+}
+
+test "it all fits with two orders too, and taking one moves nothing" {
+  set_time_limit(3m)
+  (farm, moves) = with_two_orders()
+  tab = open_phone(farm, moves)
+  targets = tab.bounding_boxes(css(".slot, .packet, .answer"))
+  tab.tap("Take the order")
+  for index in 0..5 {
+    expect read_packet(tab, index).size >= 5
+    check_in_view(tab, ".gist, .answer", 3)
+    check_in_view(tab, ".wanted, .title", 5 + tab.count(css(".wanted")))
+    expect tab.bounding_boxes(css(".slot, .packet, .answer")) == targets
+  }
+}
+
+test "a tap anywhere on a shortened order shows the rest" {
+  tab = open_phone(28, plain_moves(28, years: 3, taken: [1]))
+  expect tab.texts(css(".terms p")) == []
+  tab.finger_down(css(".due"), 20.0, 20.0)
+  tab.finger_up()
+  expect tab.texts(css(".terms p"))
+    == ["Pays 50 if filled, costs 40 if not", "Packets: 0 in year 2, 2 in year 3, 1 in year 4"]
+  check_in_view(tab, ".floating-panel .terms p", 2)
+}
+
+test "an order that's filled from the foot of a phone's page is in view" {
+  set_time_limit(2m)
+  tab = open_at_last_beans()
+  tab.resize(390, 800)
+  helpers.draw_to_bite(tab, 3)
+  tab.scroll_by(css("#field-3"), 0.0, 2000.0)
+  tab.click("Harvest 28 from Chapel Field")
+  expect not is_inside(tab.bounding_box(css("h1")), screen)
+  check_in_view(tab, ".order.filled", 1)
+}
+
+test "a laptop shows two orders in full, with every packet, slot and deck" {
+  set_time_limit(3m)
+  laptop = BoundingBox { x: 0.0, y: 0.0, width: 1366.0, height: 768.0 }
+  (farm, moves) = with_two_orders()
+  tab = open_farm(farm, moves)
+  tab.resize(1366, 768)
+  for key in ["escape", "a", "q"] {
+    tab.press(key)
+    check_in_view(
+      tab,
+      ".gist, .terms, .answer, .slot, .deck-title, .makeup, .packet",
+      22,
+      frame: laptop,
+    )
   }
 }

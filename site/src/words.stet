@@ -71,7 +71,7 @@ fn role_noun(crop: Crop, role: Role, count: Int) -> Text {
   }
 }
 
-pub fn bushels(count: Int) -> Text { 
+pub fn bushels(count: Int) -> Text {
   (if count < 0 { "−" } else { "" }) + count.abs().with_noun("bushel", "bushels")
 }
 

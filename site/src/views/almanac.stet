@@ -35,7 +35,10 @@ pub view Almanac(game: Game) {
         match @leaf {
           :charts => <Charts fields={game.fields}/>
           :ledger => <Ledger farm_fields={game.fields}/>
-          :orders => <OrderBook label="Your orders" farmers={[Farmer { name: "You", game: copy game }]}/>
+          :orders => <OrderBook
+            label="Your orders"
+            farmers={[Farmer { name: "You", game: copy game }]}
+          />
         }
       </tabs.Panel>
     </div>

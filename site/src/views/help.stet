@@ -64,7 +64,9 @@ view OrderRules() {
   <div class="market">
     <h3>"Market orders"</h3>
     if session.game.version == :before_orders {
-      <p><strong>"This game was begun before there were orders. Your next will have them."</strong></p>
+      <p>
+        <strong>"This game was begun before there were orders. Your next will have them."</strong>
+      </p>
     }
     <p>
       "An order is posted in the spring of years 2, 4, 6, 8 and 10, and runs for that year and the "

@@ -48,6 +48,7 @@ hgroup p { margin: 0; font-size: 0.8rem; color: var(--muted-foreground) }
 }
 
 @media (max-width: 560px) {
+  :global(main:has(.orders)) header { row-gap: 4px; padding-bottom: 5px }
   h1 { font-size: 1.1rem }
   .barn strong { font-size: 1.3rem }
   .years li { height: 33px; font-size: 0.75rem }

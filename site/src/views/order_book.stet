@@ -16,7 +16,10 @@ pub view OrderBook(label: Str, farmers: List<Farmer>) {
   live columns = [column("order", "Order", sortable: false)]
     + farmers.map(farmer => column(farmer.name, farmer.name, sortable: false, has_data: false))
   live table = data_table.table(
-    List.filled_by(@posted.size, index => Row { index, order: words.order_title(@posted[index].terms) }),
+    List.filled_by(@posted.size, index => Row {
+      index,
+      order: words.order_title(@posted[index].terms),
+    }),
     row => "{row.index}",
     @columns,
   )
@@ -33,16 +36,20 @@ pub view OrderBook(label: Str, farmers: List<Farmer>) {
 }
 
 table describe(status: Status) -> Str {
-  :posted => "Posted"
-  :passed => "Passed"
-  :open => "Open"
+  :posted    => "Posted"
+  :passed    => "Passed"
+  :open      => "Open"
   :filled(_) => "Filled"
-  :failed => "Failed"
+  :failed    => "Failed"
 }
 
 view Outcome(order: Order) {
   <span>
-    <span class="badge" class.success={order.status is :filled(_)} class.danger={order.status == :failed}>
+    <span
+      class="badge"
+      class.success={order.status is :filled(_)}
+      class.danger={order.status == :failed}
+    >
       {describe(order.status)}
     </span>
     if order.status is :open | :failed { " " <small>{words.progress(order)}</small> }

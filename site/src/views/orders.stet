@@ -1,4 +1,6 @@
 // The orders that are posted or open, and those that were filled or failed this year.
+import icons { Icon }
+import widgets/menus
 import ../art/plants { PlantArt }
 import ../rules/orders { Order, Terms, pay, penalty }
 import ../session
@@ -16,6 +18,7 @@ pub view OrderBoard() {
 }
 
 view OrderCard(order: Order) {
+  live title = words.order_title(order.terms)
   live is_new = session.game.phase == :planning and order.terms.first_year == session.game.year
   live is_due = order.status == :open and order.terms.last_year == session.game.year
 
@@ -30,10 +33,16 @@ view OrderCard(order: Order) {
     <svg viewBox="-8 -6 56 56" aria-hidden="true"><PlantArt crop={order.terms.crop}/></svg>
     <p class="gist" role="status">
       <b class="news">{news(order, @is_due)}</b> " "
-      <strong>{words.order_title(order.terms)}</strong> " "
+      <strong>{@title}</strong> " "
       <span class="progress">{words.progress(order)}</span>
     </p>
     <SmallPrint terms={order.terms}/>
+    // A narrow screen shows this in place of the small print.
+    <menus.Popover class="plain more" aria-label="Terms of {@title}" popup_label={@title}>
+      view label() { <Icon name={icons.info}/> }
+      <strong>{@title}</strong>
+      <SmallPrint terms={order.terms}/>
+    </menus.Popover>
     if @is_new {
       <ToggleButton class="answer" on.press={session.toggle_order()}>
         if order.status == :posted { "Take the order" } else { "Give it back" }

@@ -92,6 +92,11 @@ small { color: #6f5d46; font-size: 0.75rem }
 .printed :global(.face) { width: 17px; height: 22px; margin: -2px 0 -2px 6px }
 .change { display: block }
 
+@media (min-width: 1101px) and (max-height: 900px) {
+  :global(main:has(.orders)) .flap { padding-block: 3px }
+  :global(main:has(.orders)) .flap .portrait { width: 42px; height: 42px }
+}
+
 /* Where the packets don't all fit, they scroll sideways, and stay in reach below the fields. */
 @media (max-width: 1100px) {
   .tray { gap: 8px; padding: 14px 4px 8px; overflow-x: auto }

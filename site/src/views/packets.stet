@@ -108,7 +108,9 @@ view SeedPacket(index: PacketIndex, packet: Packet, ...button) {
         </span>
       }
     </span>
-    if session.game.market.order_wanting(packet.crop) is not none { <span class="wanted">"Wanted"</span> }
+    if session.game.market.order_wanting(packet.crop) is not none {
+      <span class="wanted">"Wanted"</span>
+    }
     if @field is some(field) { <span class="tag">"In {words.field_names[field]}"</span> }
   </button>
 }

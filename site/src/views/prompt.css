@@ -47,6 +47,7 @@ button { min-width: 11.5rem; min-height: 44px; font-size: 1rem }
 
 @media (max-width: 560px) {
   .prompt { gap: 8px }
+  .prompt :global(.orders) { margin-top: -4px }
   strong { font-size: 1.1rem }
 
   /* The fields would jump as the advice changed, if it didn't keep room for three lines. */

@@ -18,7 +18,13 @@ svg { display: block; width: 100% }
 @keyframes creep { from { opacity: 0; translate: 60px } }
 @keyframes drop { from { opacity: 0; translate: 0 -40px } }
 
+/* The orders take their room from the picture, where spring would otherwise not fit. */
+@media (min-width: 1101px) and (max-height: 900px) {
+  :global([data-phase=planning]:has(.orders)) svg { height: 100px }
+}
+
 /* In spring a phone crops the picture, to leave room for the packets. */
 @media (max-width: 560px) {
   :global([data-phase=planning]) svg { height: 46px }
+  :global([data-phase=planning]:has(.orders)) svg { height: 28px }
 }
