@@ -22,6 +22,9 @@ const seed_sack: List<Crop> = [
 pub data Offer { packets: List<Packet>, favored: Crop }
 
 pub fn offer_for(farm: FarmNumber, year: Year) -> Offer {
+  // So there's always seed for an order.
+  claim any packet in result.packets { packet.crop == result.favored }
+
   var rng = random.stream(farm, year)
   var crops = rng.sample(seed_sack, packet_count)
 

@@ -4,6 +4,7 @@ import ./calendar { FarmNumber, FieldIndex, Offer, PacketIndex, Year, field_coun
 import ./crops { Card }
 import ./field { Field, is_draw, is_harvest, is_sowing }
 import ./market { Market }
+import ./orders { Order }
 import ./plan { Plan }
 import ./planting { Packet }
 import ./soil { Soil }
@@ -53,16 +54,37 @@ pub type Game {
   // It's summer for just as long as something is growing, and no game ends early.
   claim (@phase == :growing) == any field in @fields { field.planting is not none }
   claim if @phase == :over { @year + 1 == 12 }
+  // An order is posted every other year until there are five, but an old game never gets one.
+  claim @market.orders.size == if @version == :with_orders { min((@year + 1) / 2, 5) } else { 0 }
+  claim every at, order in @market.orders {
+    order.terms.first_year == 2 * at + 1 and order.terms.last_year == 2 * at + 3
+  }
+  claim every order in @market.orders { is_in_season(order, @year, @phase) }
+
+// Whether an order can stand as it does at this point in a game. So a taken one is settled by the
+// time that its last year's crops are in, and doesn't fail before that.
+spec fn is_in_season(order: Order, year: Year, phase: Phase) -> Bool {
+  is_new = year == order.terms.first_year and phase == :planning
+  is_past_due =
+    year > order.terms.last_year or (year == order.terms.last_year and phase is :gathered | :over)
+  match order.status {
+    :posted => is_new
+    :open => not is_past_due and (not is_new or order.delivered == 0)
+    :passed | :filled(_) => not is_new
+    :failed => is_past_due
+  }
+}
 
 pub fn Game.new(farm: FarmNumber, version: Version = :with_orders) -> Game {
   claim result.farm == farm and result.year == 0 and result.phase == :planning
+  claim result.version == version
   claim every index in 0..field_count { result.plan.packet_in(index) is none }
 
   Game { farm, version, fields: first_soils.map(first => Field(first)) }
 }
 
 pub fn Game.replay(farm: FarmNumber, moves: [Move], version: Version = :with_orders) -> Game {
-  claim result.farm == farm
+  claim result.farm == farm and result.version == version
 
   var game = Game(farm, version)
   for move in moves { game.play(move) }
@@ -82,7 +104,13 @@ pub fn Game.planned_for(self, index: FieldIndex) -> Packet? {
 // All that has been harvested.
 pub fn Game.bushels(self) -> Int { @fields.sum(field => field.bushels()) }
 
-pub fn Game.score(self) -> Int { @bushels() + @market.paid() - @market.penalties() }
+pub fn Game.score(self) -> Int {
+  spec filled = @market.orders.count(order => order.status is :filled(_))
+  spec failed = @market.orders.count(order => order.status == :failed)
+  claim result == @bushels() + 50 * filled - 40 * failed
+
+  @bushels() + @market.paid() - @market.penalties()
+}
 
 pub fn Game.nutrients(self) -> Int { @fields.sum(field => field.soil().count(:nutrient)) }
 
@@ -130,6 +158,12 @@ pub fn Game.allows(self, move: Move) -> Bool {
     result == (@phase != :over and every field in @fields { field.seasons.size == @year + 1 })
   }
 
+  spec is_posting =
+    @version == :with_orders and @phase == :planning and @year + 1 is 2 | 4 | 6 | 8 | 10
+  spec is_taken = @market.orders.last()?.status == :open
+  claim if move == :take_order { result == (is_posting and not is_taken) }
+  claim if move == :give_back_order { result == (is_posting and is_taken) }
+
   match move {
     :place(_, _) | :take_back(_) => @phase == :planning
     :sow => @phase == :planning and @plan.empty_fields() == 0
@@ -162,7 +196,7 @@ pub fn Game.play(edit self, move: Move) {
   // A year passes only when the player ends it, and ending the twelfth ends the game.
   spec is_year_ending = move == :end_year and old @phase == :gathered
   claim @years_ended() == old @years_ended() + if is_year_ending { 1 } else { 0 }
-  claim @farm == old @farm
+  claim @farm == old @farm and @version == old @version
 
   // A save may have been edited, so no move may crash the game, whenever it comes.
   claim never panics

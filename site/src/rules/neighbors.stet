@@ -3,6 +3,7 @@ import ./calendar { FarmNumber, FieldIndex, PacketIndex, field_count, packet_cou
 import ./game { Game, Move, Phase, Version }
 import ./hunches
 import ./odds
+import ./orders
 import ./planting { Packet, Planting }
 
 pub table Neighbor | tends_soil: Bool | takes_risks: Bool {
@@ -25,6 +26,10 @@ pub fn Neighbor.play(self, farm: FarmNumber, version: Version = :with_orders) ->
 }
 
 pub fn Neighbor.next_moves(self, game: Game) -> List<Move> {
+  // Nobody looks at the luck of a draw, a later year's offer, or an order that isn't posted yet.
+  claim calendar.next_position never called and orders.terms_for never called
+  claim before calendar.offer_for(_, year) { year == game.year }
+
   var moves = List<Move>()
   match game.phase {
     // An order is taken first, so that the plan can allow for it.

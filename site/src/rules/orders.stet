@@ -18,16 +18,19 @@ pub data Terms { crop: Crop, size: Int, first_year: Year, last_year: Year, packe
 pub fn posting_year(index: OrderIndex) -> Year { 2 * index + 1 }
 
 pub fn terms_for(farm: FarmNumber, index: OrderIndex) -> Terms {
+  claim result.first_year == 2 * index + 1 and result.last_year == result.first_year + 2
+  claim result.size > 0
+
   first_year = posting_year(index)
   last_year = first_year + 2
   crop = calendar.offer_for(farm, last_year).favored
   var packets = [0; 3], size = 0
   for year in first_year..=last_year {
-    for packet in calendar.offer_for(farm, year).packets {
-      if packet.crop != crop { continue }
-      packets[year - first_year] += 1
-      size += nutrients_per_packet * packet.worth(:nutrient)
-    }
+    invariant size >= 0 and (year <= last_year or size > 0)
+
+    offered = calendar.offer_for(farm, year).packets.filter(packet => packet.crop == crop)
+    packets[year - first_year] = offered.size
+    size += nutrients_per_packet * offered.sum(packet => packet.worth(:nutrient))
   }
 
   Terms { crop, size, first_year, last_year, packets }
@@ -41,6 +44,11 @@ pub type Order {
   pub readonly status: Status = :posted,
   pub readonly delivered: Int = 0,
 }
+  // It never gets more than its size, and it's filled just when it has that.
+  claim 0 <= @delivered <= @terms.size
+  claim (@status is :filled(_)) == (@delivered == @terms.size)
+  // One that isn't taken has had nothing.
+  claim if @status is :posted | :passed { @delivered == 0 }
 
 pub fn Order.new(farm: FarmNumber, index: OrderIndex) -> Order {
   Order { terms: terms_for(farm, index) }
@@ -54,6 +62,8 @@ pub fn Order.needed(self) -> Int { @terms.size - @delivered }
 pub fn Order.short_after(self, bushels: Int) -> Int { max(0, @needed() - bushels) }
 
 pub fn Order.answer(edit self, is_taken: Bool) {
+  proved require @status is :posted | :open and @delivered == 0
+
   @status = if is_taken { :open } else { :posted }
 }
 
@@ -63,6 +73,8 @@ pub fn Order.pass_if_untaken(edit self) {
 
 // Takes what it needs of a harvest, and returns the rest.
 pub fn Order.receive(edit self, crop: Crop, bushels: Int, year: Year) -> Int {
+  proved require bushels >= 0
+
   if not @wants(crop) { return bushels }
   share = min(bushels, @needed())
   @delivered += share

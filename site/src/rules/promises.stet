@@ -1,8 +1,10 @@
 // The harms that must never come to a player, in terms of the moves that the page makes. Nothing
-// calls these functions. Each plays some moves, and is proved to return true for every game.
+// calls these functions. Each plays some moves, and its claim is proved for every game.
 import ./calendar { FieldIndex, field_count }
 import ./game { Game, Move }
+import ./orders { Status }
 import ./pauses { Pauses }
+import ./planting { Planting }
 
 // A whole round of "Draw while it's safe" leaves every crop growing.
 pub fn safe_draws_lose_no_crop(earlier: Game) -> Bool {
@@ -88,6 +90,77 @@ pub fn only_a_harvest_adds_bushels(earlier: Game, move: Move, index: FieldIndex)
   game.play(move)
   gained = game.fields[index].bushels() - earlier.fields[index].bushels()
   gained == if move == :harvest(index) { on_offer } else { 0 }
+}
+
+// A move gives the orders, between them, no more than it harvests.
+pub fn no_bushel_counts_twice(earlier: Game, move: Move) -> Game {
+  spec harvested = harvested_by(earlier, move)?.bushels() else 0
+  claim result.market.delivered() <= earlier.market.delivered() + harvested
+
+  var game = copy earlier
+  game.play(move)
+  game
+}
+
+// No order misses its share of a harvest, even the last one before it's due.
+pub fn a_harvest_counts_at_once(earlier: Game, move: Move) -> Game {
+  claim if harvested_by(earlier, move) is some(grown) {
+    every at, was in earlier.market.orders {
+      share = earlier.market.share_of(at, grown.packet.crop, grown.bushels())
+      result.market.orders[at].delivered == was.delivered + share
+    }
+  }
+
+  var game = copy earlier
+  game.play(move)
+  game
+}
+
+// An order never loses bushels. It gains them only while it's taken, in its own years, from a
+// harvest of its own crop.
+pub fn an_order_gets_only_its_own_crop(earlier: Game, move: Move, at: Size) -> Bool {
+  claim result
+
+  var game = copy earlier
+  game.play(move)
+  now = game.market.orders.get(at) else return true
+  was = earlier.market.orders.get(at) else return now.delivered == 0
+  if now.delivered == was.delivered { return true }
+  now.delivered > was.delivered
+    and was.status == :open
+    and was.terms.first_year <= earlier.year <= was.terms.last_year
+    and harvested_by(earlier, move)?.packet.crop == was.terms.crop
+}
+
+// Nobody is bound by an order that they didn't take, or let off one that they didn't give back. Its
+// terms never change, and once it's passed, filled or failed, nothing about it does.
+pub fn an_order_is_settled_just_once(earlier: Game, move: Move) -> Game {
+  claim result.market.orders.size >= earlier.market.orders.size
+  claim every at, now in result.market.orders {
+    if earlier.market.orders.get(at) is some(was) {
+      now.terms == was.terms and may_lead(move, was.status, now.status)
+    } else {
+      now.status == :posted
+    }
+  }
+
+  var game = copy earlier
+  game.play(move)
+  game
+}
+
+spec fn may_lead(move: Move, from: Status, to: Status) -> Bool {
+  match (from, to) {
+    (:posted, :open) => move == :take_order
+    (:open, :posted) => move == :give_back_order
+    (:posted, :passed) => move == :sow
+    (:open, :filled(_) | :failed) => true
+    else => from == to
+  }
+}
+
+fn harvested_by(game: Game, move: Move) -> Planting? {
+  if move is :harvest(index) { game.fields[index].planting } else { none }
 }
 
 fn is_growing(game: Game, index: FieldIndex) -> Bool { game.fields[index].planting is not none }
