@@ -74,6 +74,17 @@ test "safe draws take no risk in a field where another tab has just drawn a pest
   expect tab.texts(css(".harvest")) == ["Harvest 6", "Harvest 12", "Harvest 8", "Harvest 2"]
 }
 
+test "if two tabs take an order at once it stays taken, and neither sows over an unseen answer" {
+  tab = open_farm(28, helpers.plain_moves(28, years: 1) + helpers.plan_in_order)
+  untaken = tab.stored(:local, "farm")
+  tab.press("a")
+  taken = tab.stored(:local, "farm")
+  tab.store(:local, "farm", untaken)
+  tab.store(:local, "farm", taken, is_heard: false)
+  tab.click(each("Take the order", "Sow the fields"))
+  expect tab.is_visible("Give it back") and tab.stored(:local, "farm") == taken
+}
+
 test "a tab that's out of date asks before it erases the years that another has played" {
   tab = open_as(:hal, years: 7)
   seven_years = tab.stored(:local, "farm")
