@@ -18,7 +18,7 @@ At the end, a chart shows each field's yields above the makeup of its soil, and 
 
 ### Market orders
 
-- An order is posted in the spring of years 2, 4, 6, 8 and 10, and runs for that year and the next two. Until that spring's fields are sown, you may take it or give it back. One that isn't taken goes, and costs nothing.
+- An order is posted in the spring of years 2, 4, 6, 8 and 10, and runs for that year and the next two. Until that spring's fields are sown, you may take it or give it back, by its button or the A key. One that isn't taken goes, and costs nothing.
 - It's for the crop that has its good year in the order's last year. Its size is four times the bushels per nutrient, with any good year's bonus, of all that crop's packets in its three years.
 - A harvest counts at once toward the taken, open order for its crop. If there are two, the one due sooner gets what it needs, and the other gets the rest. Nothing is kept for later orders, and a ruined crop gives nothing.
 - A filled order pays 50 bushels at once. One that's still short when its last year's fourth crop is in or lost fails, and costs 40.
@@ -39,7 +39,9 @@ The brief and the tickets left these open, so they were decided here:
 - Every sowing adds two pests, so repeating needs no rule of its own. Last year's pests are still there when the next two are sown.
 - Clover is offered every year, and one offered crop has a good year, worth a bushel more per nutrient.
 - A planted field shows the deck that its crop will leave. While a packet is held, every field shows its deck as it stands.
-- On a phone, spring fits a screen of 390 by 800. A deck shows just its counts, and a packet shows its rates and changes while it's held.
+- On a phone, spring fits a screen of 390 by 800. A deck shows just its counts, a packet shows its rates and changes while it's held, and a tap on an order shows its pay, penalty and packets. The orders stay at the top as the page scrolls.
+- Spring fits 1366 by 768 too. The orders take their room from the pictures, and a deck of over 30 cards is drawn smaller.
+- In the ranking, a score below zero has no bar.
 - A link or New farm asks before it erases a game, from its first packet to its results. The two buttons on the results start a farm without asking.
 - A first visit's farm is saved at the first move, so until then a reload deals another. If a save can't be read, the page says so and deals a new farm.
 - Saves stay in the browser's local storage. A browser that's killed can lose its last moves, up to a minute of them, and so can one of two tabs that move at the same instant.
@@ -75,11 +77,28 @@ These are proved too:
 - Each move is allowed just in its season. A year ends only by the player's move, once all four crops are in or lost, and the twelfth ends the game.
 - A move that isn't allowed changes nothing, and no move makes `Game.play` panic.
 
+**A harvested bushel counts toward one order at most, and only toward a taken order for its own crop, within that order's years.** These are proved:
+
+- A move gives the orders, between them, no more than it harvests, and takes nothing from any of them.
+- An order gains bushels only while it's taken and open, in its three years, and from a harvest of its own crop.
+- Each such order gets what it needs of what the sooner ones leave, even from the last harvest before it's due.
+
+**Every taken order is filled or failed just once, and the score is always the harvests, plus 50 for each filled, less 40 for each failed.** That sum is proved, and so are these:
+
+- Orders are posted in years 2, 4, 6, 8 and 10, and never in a game from before orders.
+- An order can be taken or given back just until its first sowing, and only the player's move does either.
+- An order is filled just when it has its whole size. One that's taken and short has failed just when its last year's four crops are in or lost, so none is open at the end.
+- An order's terms never change, and once it's passed, filled or failed, it stays so.
+
+Each order's crop, size and counts of packets are only tested. site/src/rules/market.tests compares the orders' progress and the score with a slow model, after every move of a thousand random games.
+
+It's proved that a neighbor who's choosing a move never calls for a draw's luck, another year's offer or an unposted order's terms. How well they play is only tested. Over farms 1 to 200, Mabel averages 600, against 570 without orders.
+
 **No draw is made in a field within 0.7 seconds of an automatic draw's bite there.** It's proved that `Pauses`, given the game before and after a round of draws, holds back a bitten field's draw for just that long, leaves the other fields' pauses as they were, and holds back no other kind of move. That the page tells it of each round, and heeds it, is only tested. site/src/pausing.tests does so with clicks, keys, reloads and two tabs.
 
 **A saved game reopens with the crops, cards and bushels that it had.** This is tested, and not proved:
 
-- site/src/rules/replay.tests has fingerprints of every offer, and of the place in the pile that every draw takes, on all 99,999 farms. Another covers a thousand whole games, with every crop and kind of move. These run as native code.
+- site/src/rules/replay.tests has fingerprints of every offer, and of the place in the pile that every draw takes, on all 99,999 farms. Another covers a thousand whole games, with every crop and kind of move in the fields, both without orders and with all of them taken. Others cover how each neighbor plays 200 farms without orders. These run as native code.
 - site/src/old_saves.tests opens saves from an earlier version in the page itself.
 
 If one of these fails, players' games have changed, so don't record it again.
@@ -90,16 +109,18 @@ If one of these fails, players' games have changed, so don't record it again.
 - **That the draws are fair,** which is what makes the risk a true chance. site/src/rules/fairness.tests counts single draws from piles of 1 to 80 cards, runs of draws from one pile, and pairs from different fields, years and farms. It also compares the ruins in 150 games with their risks. Such counts could miss a slight bias. What's proved is that a draw takes the card at `next_position`, and that `draw_stream` gives each draw a number that no other draw or offer has.
 - **That a tab which is out of date only catches up.** Its moves are dropped, including a round of safe draws, and it erases no game that it hasn't shown. The compiler checks that nothing saves but `save_over`, which makes that comparison.
 - **That a link or New farm asks before it erases a game.**
+- **That an old save opens without orders, and that every way to start a game gives it orders.**
 - The figures in `Crop.printed`, each crop's rates, the offers, the totals, the charts and the ledger.
 - The forecast of a crop's average yield, which is compared with trying every draw on small decks.
-- The neighbors, links, keys, double clicks, dragging, the layout on a phone, and that Tab reaches each tooltip.
+- What the page says of each order.
+- Links, keys, double clicks, dragging, the layout on a phone and a laptop, and that Tab reaches each tooltip.
 
 ## The code
 
 | In site/src | |
 |-|-|
-| rules/ | The game as plain values, with its claims. Start with crops, soil and planting. promises.stet has the harms that no move may do |
+| rules/ | The game as plain values, with its claims. Start with crops, soil and planting, and then orders and market. promises.stet has the harms that no move may do |
 | session.stet | The state, and how it's saved |
 | views/, art/ | The page, and its SVG drawings |
 
-The page uses Stet's look, icons, dialog, tabs, toasts, tooltips, shortcuts, data_table and sortable/dragging. It leaves out sortable's lists and boards, since a packet goes into a slot that holds one and isn't put in order. It leaves out the shortcuts' help sheet too, which would list each field's keys on separate rows, and only for the current season.
+The page uses Stet's look, icons, dialog, tabs, the menus' popover, toasts, tooltips, shortcuts, data_table and sortable/dragging. It leaves out sortable's lists and boards, since a packet goes into a slot that holds one and isn't put in order. It leaves out the shortcuts' help sheet too, which would list each field's keys on separate rows, and only for the current season.
