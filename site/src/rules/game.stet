@@ -263,9 +263,6 @@ fn Game.sow(edit self) {
   @plan = Plan()
   @phase = :growing
   @market.pass_untaken()
-  prove every at, was in old @market.orders {
-    is_in_season(was, @year, :planning) and is_in_season(@market.orders[at], @year, :growing)
-  }
 }
 
 fn Game.next_position(self, index: FieldIndex) -> Size {

@@ -83,6 +83,15 @@ pub fn Market.deliver(edit self, crop: Crop, bushels: Int, year: Year) {
 }
 
 pub fn Market.fail_due(edit self, year: Year) {
+  claim @orders.size == old @orders.size
+  claim every at, was in old @orders {
+    now = @orders[at]
+    is_due = was.status == :open and was.terms.last_year == year
+    now.terms == was.terms
+      and now.delivered == was.delivered
+      and now.status == if is_due { :failed } else { was.status }
+  }
+
   for edit order in @orders { order.fail_if_due(year) }
 }
 
