@@ -21,9 +21,11 @@ At the end, a chart shows each field's yields above the makeup of its soil, and 
 - An order is posted in the spring of years 2, 4, 6, 8 and 10, and runs for that year and the next two. Until that spring's fields are sown, you may take it or give it back, by its button or the A key. One that isn't taken goes, and costs nothing.
 - It's for the crop that has its good year in the order's last year. Its size is four times the bushels per nutrient, with any good year's bonus, of all that crop's packets in its three years.
 - A harvest counts at once toward the taken, open order for its crop. If there are two, the one due sooner gets what it needs, and the other gets the rest. Nothing is kept for later orders, and a ruined crop gives nothing.
-- A filled order pays 50 bushels at once. One that's still short when its last year's fourth crop is in or lost fails, and costs 40.
+- A filled order pays 50 bushels at once. One that's still short when its last year's fourth crop is in or lost fails. It costs 4 for each bushel that it's short, and 40 at most, so 1 short costs 4, 9 short costs 36, and 10 or more costs 40.
+- An order's terms give that rule before it's taken. If it fails, its announcement and its line in the Orders tab say what it cost.
 - Your score is all your harvests, plus pay, less penalties, and can go below zero. The years' figures, the charts and the forecasts count only harvests.
-- Tilly takes no orders and Hal takes them all, and neither farms any differently for it. Mabel chooses hers, and plants and draws for them, by what a player could see.
+- Tilly takes no orders and Hal takes them all, and neither farms any differently for it. Mabel chooses hers, and plants and draws for them, by what a player could see. They pay by the same rule as you, though Mabel weighs every failure as if it cost 40.
+- During a game, the Almanac's Orders tab lists only your orders. On the results it lists everyone's, and the charts come straight after the ranking.
 
 ### What was left open
 
@@ -45,7 +47,8 @@ The brief and the tickets left these open, so they were decided here:
 - A link or New farm asks before it erases a game, from its first packet to its results. The two buttons on the results start a farm without asking.
 - A first visit's farm is saved at the first move, so until then a reload deals another. If a save can't be read, the page says so and deals a new farm.
 - Saves stay in the browser's local storage. A browser that's killed can lose its last moves, up to a minute of them, and so can one of two tabs that move at the same instant.
-- A save must outlast a change of the rules. It's replayed from the farm's number and its moves, by the version of the rules that it was started with. A save that has no version is from before orders, so it has none to its end, even if it had no moves, and its neighbors score what they did. Every game that's started now has orders. A link to the farm that's being played starts no game, and carries on with that one.
+- A save must outlast a change of the rules. It's replayed from the farm's number and its moves, by the version of the rules that it was started with. A save that has no version is from before orders, so it has none to its end, even if it had no moves, and its neighbors score what they did. Every game that's started now has orders, and near misses that cost less. A link to the farm that's being played starts no game, and carries on with that one.
+- A game that was saved when every failed order cost 40 keeps that rule to its end, since that's what its terms said. That goes for its later orders and its neighbors too, so its score and ranking don't change. Its terms and Rules still give the 40.
 
 ## The rules that it keeps
 
