@@ -1,12 +1,17 @@
 // An earlier version of the page stored the files in old_saves/, so never write them again.
+import json
 import test_tabs { BrowserTab, css, open_blank_tab }
-import ./helpers { harvest_all, sow_in_order }
+import ./helpers { harvest_all, plain_moves, sow_in_order }
+import ./rules/game { Move }
 
 with test_tabs
 
 // Each year was sown in order, drawn until each field's first bite, and harvested.
 const farm_10: Str = embed "old_saves/farm_10.json"
 const farm_99999: Str = embed "old_saves/farm_99999.json"
+
+// This one took all five orders, back when every failed order cost 40.
+const farm_28: Str = embed "old_saves/farm_28.json"
 
 fn reopen(save: Str) -> BrowserTab {
   tab = open_blank_tab()
@@ -85,4 +90,36 @@ test "every other way to start a game gives one that has orders, and keeps them"
   play_bare_year(tab)
   tab.reload()
   expect tab.is_visible("Take the order")
+}
+
+fn reopen_with_flat_penalty(farm: Int, moves: List<Move>) -> BrowserTab {
+  reopen(json.fill(`{"farm": ?, "version": "with_orders", "moves": ?}`, farm, moves))
+}
+
+test "a game that ended when every failed order cost 40 reopens with the same results" {
+  tab = reopen(farm_28)
+  expect tab.texts(css(".breakdown")) == ["220 harvested + 50 paid − 160 in penalties"]
+  expect tab.texts(css(".standings b")) == ["776", "524", "230", "110"]
+}
+
+test "in such a game, the neighbors' near misses cost 40 too" {
+  tab = reopen_with_flat_penalty(13, plain_moves(13))
+  expect tab.texts(css(".standings strong, .standings b"))
+    == ["Old Mabel", "473", "Timid Tilly", "449", "You", "179", "Hasty Hal", "−9"]
+}
+
+test "such a game's later orders say that they cost 40, and do, even after a reload" {
+  set_time_limit(2m)
+  tab = reopen_with_flat_penalty(24, plain_moves(24, years: 3))
+  expect tab.texts(css(".order .terms p"))[0] == "Pays 50 if filled, costs 40 if not"
+  tab.click("Take the order")
+  for year in 4..=6 {
+    sow_in_order(tab)
+    for field in 0..4 { helpers.draw_to_bite(tab, field) }
+    harvest_all(tab)
+    if year < 6 { tab.click("Next year") }
+    tab.reload()
+  }
+
+  expect tab.texts(css(".gist")) == ["Failed! −40 32 beans by year 6 23 of 32"]
 }

@@ -147,3 +147,27 @@ test "on two hundred farms without orders, the neighbors sow and draw as they al
   expect Neighbor.all.map(neighbor => farming_of(neighbor))
     == [0x2a0b_e324, 0x4e9e_914a, 0xec38_80d6]
 }
+
+// Which orders they take, and what they sow and draw for them.
+fn trading_of(neighbor: Neighbor, version: Version) -> u32 {
+  var found = Fingerprint {}
+  for farm in 1..=200 {
+    game = neighbor.play(farm, version)
+    for order in game.market.orders {
+      found.add(if order.status == :passed { 0 } else { 1 })
+    }
+
+    for season in game.fields.flat_map(field => field.seasons) {
+      found.add_packet(season.grown.packet)
+      found.add_cards(season.grown.drawn)
+    }
+  }
+
+  found.value
+}
+
+test "on two hundred farms with orders, the neighbors take, sow and draw as they always have" {
+  set_time_limit(2m)
+  expect Neighbor.all.map(neighbor => trading_of(neighbor, :with_orders))
+    == [0x7216_d5fc, 0x0385_7315, 0x7e9c_0be3]
+}
