@@ -5,7 +5,6 @@ import ./keys
 import ./rules/calendar { field_count }
 import ./session
 import ./sharing
-import ./views/almanac { Almanac }
 import ./views/field { FieldPanel }
 import ./views/masthead { Masthead }
 import ./views/packets { SeedTray }
@@ -22,7 +21,6 @@ view Page() {
     <Masthead/>
     if session.game.phase == :over {
       <Results game={session.game}/>
-      <Almanac game={session.game}/>
     } else {
       <Prompt/>
       <div class="fields">

@@ -25,6 +25,8 @@ test "planning, drawing and the results all fit a phone" {
   finished = open_as(:mabel)
   finished.resize(360, 740)
   expect not finished.overflows_horizontally(css("html"))
+  finished.click("Orders")
+  expect not finished.overflows_horizontally(css("html"))
 }
 
 test "on every screen, whatever has a tooltip can be reached by Tab" {

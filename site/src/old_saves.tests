@@ -32,7 +32,7 @@ test "an old game's neighbors score what they did, and its results have no order
   tab = reopen(farm_10)
   expect tab.texts(css(".standings strong, .standings b"))
     == ["Old Mabel", "386", "Timid Tilly", "296", "Hasty Hal", "134", "You", "64"]
-  expect tab.count(css("#all-orders, .breakdown")) == 0
+  expect tab.count(css("table, .breakdown")) == 0
   expect tab.texts(css("[role=tab]")) == ["Charts", "Ledger"]
 }
 

@@ -15,7 +15,8 @@ table Leaf | title: Str {
   orders   | "Orders"
 }
 
-pub view Almanac(game: Game) {
+// The charts and the ledger are of `game`, and the Orders tab lists each of the farmers.
+pub view Almanac(game: Game, farmers: List<Farmer>) {
   var leaf = Leaf.charts
 
   if game.fields.all(field => field.seasons.is_empty()) {
@@ -36,8 +37,8 @@ pub view Almanac(game: Game) {
           :charts => <Charts fields={game.fields}/>
           :ledger => <Ledger farm_fields={game.fields}/>
           :orders => <OrderBook
-            label="Your orders"
-            farmers={[Farmer { name: "You", game: copy game }]}
+            label={if farmers.size == 1 { "Your orders" } else { "Everyone's orders" }}
+            farmers={farmers}
           />
         }
       </tabs.Panel>

@@ -1,10 +1,12 @@
-// The end of the game: how the player did, beside three neighbors on the same farm.
+// The end of the game: how the player did, beside three neighbors on the same farm, above the
+// almanac.
 import ../rules/game { Game }
 import ../rules/neighbors { Neighbor }
 import ../session
 import ../sharing
 import ../words
-import ./order_book { Farmer, OrderBook }
+import ./almanac { Almanac }
+import ./order_book { Farmer }
 
 data Standing { key name: Text, habit: Text, game: Game, is_player: Bool = false }
 
@@ -52,14 +54,7 @@ pub view Results(game: Game) {
       </ol>
     </div>
   </section>
-  if game.version == :with_orders {
-    <div id="all-orders">
-      <OrderBook
-        label="Everyone's orders"
-        farmers={@standings.map(it => Farmer { name: it.name, game: it.game })}
-      />
-    </div>
-  }
+  <Almanac game={game} farmers={@standings.map(it => Farmer { name: it.name, game: it.game })}/>
 }
 
 view StandingRow(standing: Standing, most: Int) {

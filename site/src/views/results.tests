@@ -34,10 +34,16 @@ test "the results split the score, and the charts count only harvests" {
   expect tab.texts(css(".years b")).filter_map(figure => figure.to_int()).sum() == 220
 }
 
-test "the results list what each farmer made of each order" {
+test "the results open on the charts, with no list of orders above them" {
   tab = open_farm(28, plain_moves(28, taken: [1, 2, 3, 4, 5]))
-  expect tab.texts(css("#all-orders thead th"))
-    == ["Order", "Old Mabel", "Timid Tilly", "Hasty Hal", "You"]
+  expect tab.texts(css("[role=tab][aria-selected=true]")) == ["Charts"]
+  expect tab.count(css(".results + * figure")) == 4 and tab.count(css("table")) == 0
+}
+
+test "the results' Orders tab lists what each farmer made of each order" {
+  tab = open_farm(28, plain_moves(28, taken: [1, 2, 3, 4, 5]))
+  tab.click("Orders")
+  expect tab.texts(css("thead th")) == ["Order", "Old Mabel", "Timid Tilly", "Hasty Hal", "You"]
   expect table_rows(tab, 5) == [
     "28 beans by year 4, Passed, Passed, Failed 4 of 28, Filled",
     "84 wheat by year 6, Filled, Passed, Failed 43 of 84, Failed 13 of 84",

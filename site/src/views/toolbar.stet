@@ -4,6 +4,7 @@ import widgets/dialog
 import ../session
 import ./almanac { Almanac }
 import ./help { Help }
+import ./order_book { Farmer }
 
 type Book = rules | almanac
 
@@ -33,7 +34,9 @@ pub view Toolbar() {
   </div>
   if @open_book == :rules { <BookDialog title="How to play"><Help/></BookDialog> }
   if @open_book == :almanac {
-    <BookDialog title="The almanac"><Almanac game={session.game}/></BookDialog>
+    <BookDialog title="The almanac">
+      <Almanac game={session.game} farmers={[Farmer { name: "You", game: copy session.game }]}/>
+    </BookDialog>
   }
 }
 
