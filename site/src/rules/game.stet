@@ -4,7 +4,7 @@ import ./calendar { FarmNumber, FieldIndex, Offer, PacketIndex, Year, field_coun
 import ./crops { Card }
 import ./field { Field, is_draw, is_harvest, is_sowing }
 import ./market { Market }
-import ./orders { Order }
+import ./orders { Order, Penalty }
 import ./plan { Plan }
 import ./planting { Packet }
 import ./soil { Soil }
@@ -22,8 +22,17 @@ pub type Move =
 pub Move is Json
 
 // The rules that a game was started with, which it keeps to its end.
-pub type Version = before_orders | with_orders
+pub type Version = before_orders | with_orders | with_near_misses
 pub Version is Json
+
+// What its orders' terms say of failing, if it has orders.
+pub fn Version.penalty(self) -> Penalty? {
+  match self {
+    :before_orders => none
+    :with_orders => :flat
+    :with_near_misses => :per_bushel
+  }
+}
 
 // A year is `gathered` once all four fields have been harvested or ruined.
 pub type Phase = planning | growing | gathered | over
@@ -55,7 +64,7 @@ pub type Game {
   claim (@phase == :growing) == any field in @fields { field.planting is not none }
   claim if @phase == :over { @year + 1 == 12 }
   // An order is posted every other year until there are five, but an old game never gets one.
-  claim @market.orders.size == if @version == :with_orders { min((@year + 1) / 2, 5) } else { 0 }
+  claim @market.orders.size == if @version == :before_orders { 0 } else { min((@year + 1) / 2, 5) }
   claim every at, order in @market.orders {
     order.terms.first_year == 2 * at + 1 and order.terms.last_year == 2 * at + 3
   }
@@ -75,7 +84,7 @@ spec fn is_in_season(order: Order, year: Year, phase: Phase) -> Bool {
   }
 }
 
-pub fn Game.new(farm: FarmNumber, version: Version = :with_orders) -> Game {
+pub fn Game.new(farm: FarmNumber, version: Version = :with_near_misses) -> Game {
   claim result.farm == farm and result.year == 0 and result.phase == :planning
   claim result.version == version
   claim every index in 0..field_count { result.plan.packet_in(index) is none }
@@ -83,7 +92,7 @@ pub fn Game.new(farm: FarmNumber, version: Version = :with_orders) -> Game {
   Game { farm, version, fields: first_soils.map(first => Field(first)) }
 }
 
-pub fn Game.replay(farm: FarmNumber, moves: [Move], version: Version = :with_orders) -> Game {
+pub fn Game.replay(farm: FarmNumber, moves: [Move], version: Version = :with_near_misses) -> Game {
   claim result.farm == farm and result.version == version
 
   var game = Game(farm, version)
@@ -106,10 +115,21 @@ pub fn Game.bushels(self) -> Int { @fields.sum(field => field.bushels()) }
 
 pub fn Game.score(self) -> Int {
   spec filled = @market.orders.count(order => order.status is :filled(_))
-  spec failed = @market.orders.count(order => order.status == :failed)
-  claim result == @bushels() + 50 * filled - 40 * failed
+  claim result == @bushels() + 50 * filled - @market.orders.sum(order => charge_for(order))
 
   @bushels() + @market.paid() - @market.penalties()
+}
+
+// What an order's terms say that it costs, as it stands.
+pub spec fn charge_for(order: Order) -> Int {
+  short = order.terms.size - order.delivered
+  if order.status != :failed {
+    0
+  } else if order.terms.penalty == :flat or short >= 10 {
+    40
+  } else {
+    4 * short
+  }
 }
 
 pub fn Game.nutrients(self) -> Int { @fields.sum(field => field.soil().count(:nutrient)) }
@@ -159,7 +179,7 @@ pub fn Game.allows(self, move: Move) -> Bool {
   }
 
   spec is_posting =
-    @version == :with_orders and @phase == :planning and @year + 1 is 2 | 4 | 6 | 8 | 10
+    @version != :before_orders and @phase == :planning and @year + 1 is 2 | 4 | 6 | 8 | 10
   spec is_taken = @market.orders.last()?.status == :open
   claim if move == :take_order { result == (is_posting and not is_taken) }
   claim if move == :give_back_order { result == (is_posting and is_taken) }
@@ -281,7 +301,7 @@ fn Game.end_year(edit self) {
 
   if Year.of(@year + 1) is some(next) {
     (@year, @phase) = (next, :planning)
-    if @version == :with_orders { @market.post(@farm, next) }
+    if @version.penalty() is some(penalty) { @market.post(@farm, next, penalty) }
   } else {
     @phase = :over
   }

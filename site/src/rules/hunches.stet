@@ -1,8 +1,9 @@
 // How Mabel weighs an order. She goes by the decks, this year's packets and what the order shows.
+// She counts on the whole penalty, even for a near miss, so she plays alike under either rule.
 import ./calendar { FieldIndex }
 import ./game { Game }
 import ./odds
-import ./orders { Order, pay, penalty }
+import ./orders { Order, max_penalty, pay }
 import ./planting { Packet, Planting }
 
 // An order that a harvest would count toward, and what her other crops are likely to bring it.
@@ -11,7 +12,7 @@ pub type Stake { needed: Int, from_others: F64 }
 pub fn is_worth_taking(game: Game, order: Order) -> Bool {
   chance =
     chance_of_filling(order.needed(), from_this_spring(game, order) + from_later_years(game, order))
-  chance * F64(pay) > (1.0 - chance) * F64(penalty)
+  chance * F64(pay) > (1.0 - chance) * F64(max_penalty)
 }
 
 // The orders that this packet would serve in this field, with the sooner one first.
@@ -32,7 +33,7 @@ pub fn value_of(bushels: Int, at_stake: [Stake]) -> F64 {
   var value = F64(bushels), left = bushels
   for stake in at_stake {
     with_it = chance_of_filling(stake.needed - left, stake.from_others)
-    value += F64(pay + penalty) * (with_it - chance_of_filling(stake.needed, stake.from_others))
+    value += F64(pay + max_penalty) * (with_it - chance_of_filling(stake.needed, stake.from_others))
     left = max(0, left - stake.needed)
   }
 

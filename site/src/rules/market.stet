@@ -1,7 +1,7 @@
 // The orders that have been posted so far, with the one due soonest first.
 import ./calendar { FarmNumber, Year }
 import ./crops { Crop }
-import ./orders { Order, OrderIndex, pay, penalty, posting_year }
+import ./orders { Order, OrderIndex, Penalty, pay, posting_year }
 
 pub type Market { pub readonly orders: List<Order> }
 
@@ -9,7 +9,7 @@ pub fn Market.new() -> Market { Market { orders: [] } }
 
 pub fn Market.paid(self) -> Int { pay * @orders.count(order => order.status is :filled(_)) }
 
-pub fn Market.penalties(self) -> Int { penalty * @orders.count(order => order.status == :failed) }
+pub fn Market.penalties(self) -> Int { @orders.sum(order => order.cost()) }
 
 // The order that a harvest of this crop would go to first.
 pub fn Market.order_wanting(self, crop: Crop) -> Order? {
@@ -31,9 +31,9 @@ pub fn Market.current_in(self, year: Year) -> List<Order> {
 }
 
 // Posts the next order, if this is its year.
-pub fn Market.post(edit self, farm: FarmNumber, year: Year) {
+pub fn Market.post(edit self, farm: FarmNumber, year: Year, penalty: Penalty) {
   index = OrderIndex.of(@orders.size) else return
-  if posting_year(index) == year { @orders.push(Order(farm, index)) }
+  if posting_year(index) == year { @orders.push(Order(farm, index, penalty)) }
 }
 
 // Takes this year's new order, or gives it back.

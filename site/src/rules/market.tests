@@ -1,6 +1,7 @@
 import random
 import ../helpers { plain_moves, plan_in_order, with_plain_summer }
-import ./game { Game, Move }
+import ./game { Game, Move, Version }
+import ./neighbors { Neighbor }
 import ./orders { Status }
 
 fn standing(game: Game) -> List<(Status, Int)> {
@@ -32,14 +33,14 @@ test "of two orders for one crop, the sooner gets what it needs, and the other g
 
   expect standing(autumns[0]) == [(:filled(3), 28), (:open, 1)] and autumns[0].score() == 137
   expect standing(autumns[1])[1] == (:open, 5)
-  expect standing(autumns[2])[1] == (:failed, 25) and autumns[2].score() == 142
+  expect standing(autumns[2])[1] == (:failed, 25) and autumns[2].score() == 154
 }
 
 test "bushels that went to an order which fails don't go to the next one too" {
   game = Game.replay(28, plain_moves(28, taken: [1, 2, 3, 4, 5]))
   expect standing(game)[3..] == [(:failed, 11), (:failed, 41)]
-  expect (game.bushels(), game.market.paid(), game.market.penalties()) == (220, 50, 160)
-  expect game.score() == 110
+  expect (game.bushels(), game.market.paid(), game.market.penalties()) == (220, 50, 132)
+  expect game.score() == 138
 }
 
 test "an order that was passed gets nothing, and nothing is kept for a later one" {
@@ -48,12 +49,30 @@ test "an order that was passed gets nothing, and nothing is kept for a later one
   expect Game.replay(28, plain_moves(28, taken: [1, 5])).score() == 320
 }
 
+// How far each failed order got, and what it cost.
+fn failures(game: Game) -> List<(Int, Int, Int)> {
+  failed = game.market.orders.filter(order => order.status == :failed)
+  failed.map(order => (order.delivered, order.terms.size, order.cost()))
+}
+
+test "an order that's 9 short costs 36, and one that's 10 short costs 40" {
+  (farm, taken, failure, score) = each((24, 2, (23, 32, 36), 220), (18, 4, (30, 40, 40), 102))
+  game = Game.replay(farm, plain_moves(farm, taken: [taken]))
+  expect failures(game) == [failure] and game.score() == score
+}
+
+test "the neighbors pay for a near miss as the player does" {
+  (hal, mabel) = (Neighbor.hal.play(37), Neighbor.mabel.play(13))
+  expect failures(hal)[0] == (15, 16, 4) and hal.score() == 104
+  expect failures(mabel) == [(100, 108, 32)] and mabel.score() == 481
+}
+
 test "a game from before orders has none, whatever is tried" {
   game = Game.replay(10, plain_moves(10, taken: [1, 2, 3, 4, 5]), :before_orders)
   expect game.phase == :over and game.market.orders.is_empty() and game.score() == 64
 }
 
-// A slow model, from the ticket's words. It hands out a bushel at a time, and counts years from 1.
+// A slow model, from the tickets' words. It hands out a bushel at a time, and counts years from 1.
 data Promise { crop: Crop, size: Int, posted: Int, is_taken: Bool = false, got_in: List<Int> = [] }
 
 type Clerk { promises: List<Promise>, harvested: Int = 0 }
@@ -100,12 +119,24 @@ fn Promise.status(self, game: Game) -> Status {
   if game.fields.all(field => field.seasons.size >= @posted + 2) { :failed } else { :open }
 }
 
+fn Promise.cost(self, game: Game) -> Int {
+  if @status(game) != :failed { return 0 }
+  if game.version == :with_orders { return 40 }
+  var cost = 0
+  for _ in @got_in.size..@size {
+    if cost < 40 { cost += 4 }
+  }
+
+  cost
+}
+
 fn Clerk.check(self, game: Game) {
   posted = @promises.filter(promise => promise.posted <= game.year + 1)
   expect standing(game) == posted.map(promise => (promise.status(game), promise.got_in.size))
   filled = posted.count(promise => promise.status(game) is :filled(_))
-  failed = posted.count(promise => promise.status(game) == :failed)
-  expect game.score() == @harvested + 50 * filled - 40 * failed
+  costs = posted.map(promise => promise.cost(game))
+  expect game.market.orders.map(order => order.cost()) == costs
+  expect game.score() == @harvested + 50 * filled - costs.sum()
 }
 
 // It mostly stops at a bite, or few orders would be filled.
@@ -124,9 +155,10 @@ fn any_move(game: Game, roll: Int, field: Int, packet: Int) -> Move {
 
 test "after every move of 1,000 random games, the orders and the score match a slow model" {
   set_time_limit(2m)
-  var ends = List<Status>(), shared_harvests = 0
+  version = each(Version.with_orders, Version.with_near_misses)
+  var ends = List<Status>(), shortfalls = Set<Int>(), shared_harvests = 0
   for farm in 1..=1000 {
-    var game = Game(farm), clerk = Clerk(farm), rng = random.new(farm)
+    var game = Game(farm, version), clerk = Clerk(farm), rng = random.new(farm)
     while game.phase != :over {
       move = any_move(game, rng.below(28), rng.below(4), rng.below(5))
       earlier = standing(game)
@@ -138,9 +170,11 @@ test "after every move of 1,000 random games, the orders and the score match a s
     }
 
     ends.append(game.market.orders.map(order => order.status))
+    for (delivered, size, _) in failures(game) { shortfalls.add(size - delivered) }
   }
 
   // The games met the cases that they're here for.
   expect ends.count(status => status is :filled(_)) > 30 and shared_harvests > 0
   expect ends.has(:failed) and ends.has(:passed)
+  for short in 1..=11 { expect shortfalls.has(short) }
 }

@@ -16,7 +16,7 @@ pub table Neighbor | tends_soil: Bool | takes_risks: Bool {
 const nutrient_value = 0.8
 const weed_value = -0.3
 
-pub fn Neighbor.play(self, farm: FarmNumber, version: Version = :with_orders) -> Game {
+pub fn Neighbor.play(self, farm: FarmNumber, version: Version = :with_near_misses) -> Game {
   var game = Game(farm, version)
   while game.phase != :over {
     for move in @next_moves(game) { game.play(move) }

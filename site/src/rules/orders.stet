@@ -4,20 +4,31 @@ import ./crops { Crop }
 
 pub const order_count = 5
 pub const pay = 50
-pub const penalty = 40
+pub const penalty_per_bushel = 4
+pub const max_penalty = 40
 
 // An order asks each packet of its crop for the worth of this many nutrients.
 const nutrients_per_packet = 4
 
 pub type OrderIndex = Int where 0 <= it < order_count
 
+// What failing costs: always the most, or so much for each bushel short, up to the most.
+pub type Penalty = flat | per_bushel
+
 // `packets` counts the crop's packets on offer in each of the order's years.
-pub data Terms { crop: Crop, size: Int, first_year: Year, last_year: Year, packets: [Int; 3] }
+pub data Terms {
+  crop: Crop,
+  size: Int,
+  first_year: Year,
+  last_year: Year,
+  packets: [Int; 3],
+  penalty: Penalty,
+}
 
 // Years count from 0, so these are the player's years 2, 4, 6, 8 and 10.
 pub fn posting_year(index: OrderIndex) -> Year { 2 * index + 1 }
 
-pub fn terms_for(farm: FarmNumber, index: OrderIndex) -> Terms {
+pub fn terms_for(farm: FarmNumber, index: OrderIndex, penalty: Penalty) -> Terms {
   claim result.first_year == 2 * index + 1 and result.last_year == result.first_year + 2
   claim result.size > 0
 
@@ -33,7 +44,7 @@ pub fn terms_for(farm: FarmNumber, index: OrderIndex) -> Terms {
     size += nutrients_per_packet * offered.sum(packet => packet.worth(:nutrient))
   }
 
-  Terms { crop, size, first_year, last_year, packets }
+  Terms { crop, size, first_year, last_year, packets, penalty }
 }
 
 // An order is `open` from when it's taken until it's filled or fails.
@@ -50,8 +61,8 @@ pub type Order {
   // One that isn't taken has had nothing.
   claim if @status is :posted | :passed { @delivered == 0 }
 
-pub fn Order.new(farm: FarmNumber, index: OrderIndex) -> Order {
-  Order { terms: terms_for(farm, index) }
+pub fn Order.new(farm: FarmNumber, index: OrderIndex, penalty: Penalty) -> Order {
+  Order { terms: terms_for(farm, index, penalty) }
 }
 
 pub fn Order.wants(self, crop: Crop) -> Bool { @status == :open and @terms.crop == crop }
@@ -60,6 +71,15 @@ pub fn Order.needed(self) -> Int { @terms.size - @delivered }
 
 // How short a harvest of this size would leave it.
 pub fn Order.short_after(self, bushels: Int) -> Int { max(0, @needed() - bushels) }
+
+// What it has taken from the score.
+pub fn Order.cost(self) -> Int {
+  if @status != :failed { return 0 }
+  match @terms.penalty {
+    :flat => max_penalty
+    :per_bushel => min(penalty_per_bushel * @needed(), max_penalty)
+  }
+}
 
 pub fn Order.answer(edit self, is_taken: Bool) {
   proved require @status is :posted | :open and @delivered == 0

@@ -105,12 +105,13 @@ fn roll(edit dice: Fingerprint, sides: Int) -> Int {
 
 test "a thousand whole games replay with the crops, cards and bushels that they had" {
   set_time_limit(2m)
-  version = each(Version.before_orders, Version.with_orders)
+  version = Version.all[each(0..Version.all.size)]
   var found = Fingerprint {}, harvested = Set<Packet>(), ruined = Set<Packet>()
   for farm in 1..=1000 {
     // Taking every order that there is changes none of it.
     moves = moves_for(farm).flat_map(move => [move, :take_order])
-    game = Game.replay(farm, if version == :with_orders { moves } else { moves_for(farm) }, version)
+    game =
+      Game.replay(farm, if version == :before_orders { moves_for(farm) } else { moves }, version)
     expect game.phase == :over
     found.add(game.bushels())
     for season in game.fields.flat_map(field => field.seasons) {
@@ -168,6 +169,7 @@ fn trading_of(neighbor: Neighbor, version: Version) -> u32 {
 
 test "on two hundred farms with orders, the neighbors take, sow and draw as they always have" {
   set_time_limit(2m)
-  expect Neighbor.all.map(neighbor => trading_of(neighbor, :with_orders))
+  version = each(Version.with_orders, Version.with_near_misses)
+  expect Neighbor.all.map(neighbor => trading_of(neighbor, version))
     == [0x7216_d5fc, 0x0385_7315, 0x7e9c_0be3]
 }

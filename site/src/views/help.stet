@@ -2,7 +2,7 @@
 import widgets/shortcuts { KeyCaps }
 import ../art/plants { PlantArt }
 import ../rules/crops { Crop }
-import ../rules/orders { pay, penalty }
+import ../rules/orders { max_penalty, pay }
 import ../session
 import ../words
 import ./cards { CardFace }
@@ -81,7 +81,7 @@ view OrderRules() {
     </p>
     <p>
       "A filled order pays {pay} more bushels at once. One that's still short when its last year's "
-      "fourth crop is in or lost fails, and costs {penalty}, even if that takes you below zero."
+      "fourth crop is in or lost fails, and costs {max_penalty}, even if that takes you below zero."
     </p>
   </div>
 }

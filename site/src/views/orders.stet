@@ -2,7 +2,7 @@
 import icons { Icon }
 import widgets/menus
 import ../art/plants { PlantArt }
-import ../rules/orders { Order, Terms, pay, penalty }
+import ../rules/orders { Order, Terms, max_penalty, pay }
 import ../session
 import ../words
 import ./toggle { ToggleButton }
@@ -59,13 +59,13 @@ fn news(order: Order, is_due: Bool) -> Text {
     :open => "Taken"
     :passed => "Passed"
     :filled(_) => "Filled! {words.signed(pay)}"
-    :failed => "Failed! {words.signed(-penalty)}"
+    :failed => "Failed! {words.signed(-order.cost())}"
   }
 }
 
 view SmallPrint(terms: Terms) {
   <div class="terms">
-    <p>"Pays {pay} if filled, costs {penalty} if not"</p>
+    <p>"Pays {pay} if filled, costs {max_penalty} if not"</p>
     <p>"Packets: {packets_by_year(terms)}"</p>
   </div>
 }
