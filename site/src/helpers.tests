@@ -12,7 +12,7 @@ pub fn open_farm(farm: Int = 10, moves: List<Move> = []) -> BrowserTab {
   tab.store(
     :local,
     "farm",
-    json.fill(`{"farm": ?, "version": "with_orders", "moves": ?}`, farm, moves),
+    json.fill(`{"farm": ?, "version": "with_near_misses", "moves": ?}`, farm, moves),
   )
   tab
 }

@@ -65,22 +65,25 @@ test "a game that an earlier version saved in year 1 gets no order, even after a
   expect tab.stored(:local, "farm") == saved
 }
 
-test "an old game's farm has orders when it's tried again" {
-  tab = reopen(farm_10)
+const todays_terms = "Pays 50, or costs 4 per bushel short, 40 at most"
+
+test "an old game's farm has today's orders when it's tried again" {
+  (save, order) = each((farm_10, "44 pumpkins by year 4"), (farm_28, "28 beans by year 4"))
+  tab = reopen(save)
   tab.click("Try this farm again")
   play_bare_year(tab)
-  expect tab.texts(css(".order strong")) == ["44 pumpkins by year 4"]
+  expect tab.texts(css(".order strong")) == [order] and tab.is_visible(todays_terms)
 }
 
 type Start = first_visit | damaged_save | link | new_farm | from_results
 
-test "every other way to start a game gives one that has orders, and keeps them" {
-  set_time_limit(2m)
-  tab = reopen(farm_10)
+test "every other way to start a game gives one that has today's orders, and keeps them" {
+  set_time_limit(3m)
+  tab = reopen(each(farm_10, farm_28))
   match Start.all[each(0..Start.all.size)] {
     :first_visit => tab.store(:local, "farm", none)
     :damaged_save => tab.store(:local, "farm", "nonsense")
-    :link => tab.visit("/?farm=28")
+    :link => tab.visit("/?farm=42")
     :new_farm => tab.click("New farm")
     :from_results => tab.click("Start a new farm")
   }
@@ -89,7 +92,7 @@ test "every other way to start a game gives one that has orders, and keeps them"
   tab.reload()
   play_bare_year(tab)
   tab.reload()
-  expect tab.is_visible("Take the order")
+  expect tab.is_visible("Take the order") and tab.is_visible(todays_terms)
 }
 
 fn reopen_with_flat_penalty(farm: Int, moves: List<Move>) -> BrowserTab {
@@ -100,6 +103,16 @@ test "a game that ended when every failed order cost 40 reopens with the same re
   tab = reopen(farm_28)
   expect tab.texts(css(".breakdown")) == ["220 harvested + 50 paid − 160 in penalties"]
   expect tab.texts(css(".standings b")) == ["776", "524", "230", "110"]
+  expect tab.count(css("table")) == 0
+  tab.click("Orders")
+  expect tab.texts(css("tbody td")).last() == "Failed 41 of 44, cost 40"
+}
+
+test "such a game's Rules give its own penalty, and the next game's" {
+  tab = reopen(farm_28)
+  tab.click("Rules")
+  expect tab.has_text(css(".market"), "fails, and costs 40, even if")
+  expect tab.has_text(css(".market"), "In your next, a failed order will cost 4 for each bushel")
 }
 
 test "in such a game, the neighbors' near misses cost 40 too" {

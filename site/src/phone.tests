@@ -117,8 +117,10 @@ test "a tap anywhere on a shortened order shows the rest" {
   expect tab.texts(css(".terms p")) == []
   tab.finger_down(css(".due"), 20.0, 20.0)
   tab.finger_up()
-  expect tab.texts(css(".terms p"))
-    == ["Pays 50 if filled, costs 40 if not", "Packets: 0 in year 2, 2 in year 3, 1 in year 4"]
+  expect tab.texts(css(".terms p")) == [
+    "Pays 50, or costs 4 per bushel short, 40 at most",
+    "Packets: 0 in year 2, 2 in year 3, 1 in year 4",
+  ]
   check_in_view(tab, ".floating-panel .terms p", 2)
 }
 

@@ -18,7 +18,7 @@ data Saved {
 
 Saved is Json
 
-fn new_game(farm: FarmNumber) -> Saved { Saved { farm, version: :with_orders } }
+fn new_game(farm: FarmNumber) -> Saved { Saved { farm, version: :with_near_misses } }
 
 var first_farm = random_farm()
 live saved = storage.slot("farm", new_game(@first_farm), on.outside_change: interrupt())

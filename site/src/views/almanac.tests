@@ -67,6 +67,18 @@ test "the almanac lists the player's orders so far, and none that are still to c
   ]
 }
 
+test "in year 7, the almanac lists only the player's three orders, with what a failed one cost" {
+  tab = open_farm(28, plain_moves(28, years: 6, taken: [1, 2, 3]))
+  tab.click("Almanac")
+  tab.click("Orders")
+  expect tab.texts(css("thead th")) == ["Order", "You"]
+  expect table_rows(tab, 2) == [
+    "28 beans by year 4, Filled",
+    "84 wheat by year 6, Failed 13 of 84, cost 40",
+    "24 pumpkins by year 8, Open 0 of 24",
+  ]
+}
+
 test "in year 1, the almanac says when the first order comes" {
   tab = open_farm()
   play_first_year(tab)

@@ -2,7 +2,7 @@
 import widgets/shortcuts { KeyCaps }
 import ../art/plants { PlantArt }
 import ../rules/crops { Crop }
-import ../rules/orders { max_penalty, pay }
+import ../rules/orders { max_penalty, pay, penalty_per_bushel }
 import ../session
 import ../words
 import ./cards { CardFace }
@@ -60,6 +60,9 @@ pub view Help() {
   </dl>
 }
 
+const near_miss_rule: Text =
+  "{penalty_per_bushel} for each bushel that it's short, and {max_penalty} at most"
+
 view OrderRules() {
   <div class="market">
     <h3>"Market orders"</h3>
@@ -81,7 +84,14 @@ view OrderRules() {
     </p>
     <p>
       "A filled order pays {pay} more bushels at once. One that's still short when its last year's "
-      "fourth crop is in or lost fails, and costs {max_penalty}, even if that takes you below zero."
+      "fourth crop is in or lost fails, and costs "
+      if session.game.version == :with_orders {
+        "{max_penalty}, even if that takes you below zero. "
+        <strong>"This game was begun before near misses cost less."</strong>
+        " In your next, a failed order will cost {near_miss_rule}."
+      } else {
+        "{near_miss_rule}, even if that takes you below zero."
+      }
     </p>
   </div>
 }

@@ -52,6 +52,10 @@ view Outcome(order: Order) {
     >
       {describe(order.status)}
     </span>
-    if order.status is :open | :failed { " " <small>{words.progress(order)}</small> }
+    if order.status is :open | :failed { " " <small>{detail(order)}</small> }
   </span>
+}
+
+fn detail(order: Order) -> Text {
+  words.progress(order) + if order.status == :failed { ", cost {order.cost()}" } else { "" }
 }

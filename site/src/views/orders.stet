@@ -2,7 +2,7 @@
 import icons { Icon }
 import widgets/menus
 import ../art/plants { PlantArt }
-import ../rules/orders { Order, Terms, max_penalty, pay }
+import ../rules/orders { Order, Terms, max_penalty, pay, penalty_per_bushel }
 import ../session
 import ../words
 import ./toggle { ToggleButton }
@@ -65,9 +65,17 @@ fn news(order: Order, is_due: Bool) -> Text {
 
 view SmallPrint(terms: Terms) {
   <div class="terms">
-    <p>"Pays {pay} if filled, costs {max_penalty} if not"</p>
+    <p>{pay_and_penalty(terms)}</p>
     <p>"Packets: {packets_by_year(terms)}"</p>
   </div>
+}
+
+fn pay_and_penalty(terms: Terms) -> Text {
+  match terms.penalty {
+    :flat => "Pays {pay} if filled, costs {max_penalty} if not"
+    :per_bushel =>
+      "Pays {pay}, or costs {penalty_per_bushel} per bushel short, {max_penalty} at most"
+  }
 }
 
 fn packets_by_year(terms: Terms) -> Text {

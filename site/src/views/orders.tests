@@ -13,8 +13,10 @@ test "year 1 has no order, and year 2 posts one with all its terms" {
   expect gists(open_farm(28)) == []
   tab = open_farm(28, plain_moves(28, years: 1))
   expect gists(tab) == ["New order 28 beans by year 4 0 of 28"]
-  expect tab.texts(css(".order .terms p"))
-    == ["Pays 50 if filled, costs 40 if not", "Packets: 0 in year 2, 2 in year 3, 1 in year 4"]
+  expect tab.texts(css(".order .terms p")) == [
+    "Pays 50, or costs 4 per bushel short, 40 at most",
+    "Packets: 0 in year 2, 2 in year 3, 1 in year 4",
+  ]
 }
 
 test "an order is taken or given back by its button or by A, until the fields are sown" {
@@ -66,6 +68,28 @@ test "an order fails when its last crop is ruined, and that's shown until the ye
   expect gists(tab) == ["Failed! −40 28 beans by year 4 0 of 28"] and score(tab) == "25"
   tab.click("Next year")
   expect gists(tab) == [] and score(tab) == "25"
+}
+
+test "a near miss fails only with the year's fourth crop, and is announced with what it cost" {
+  set_time_limit(2m)
+  tab = open_farm(28, plain_moves(28, years: 3, taken: [1]) + helpers.plan_in_order + [:sow])
+  draw(tab, 3, 12)
+  expect score(tab) == "43"
+  tab.click("Harvest 26 from Chapel Field")
+  expect score(tab) == "69"
+  for field in 0..3 { helpers.draw_to_bite(tab, field) }
+  tab.click("Harvest 8 from Home Field")
+  tab.click("Harvest 5 from Oak Field")
+  expect gists(tab) == ["Due this year 28 beans by year 4 26 of 28"] and score(tab) == "82"
+  tab.click("Harvest 9 from Mill Field")
+  expect score(tab) == "83" and tab.texts(css(".years b"))[3] == "48"
+  tab.reload()
+  expect gists(tab) == ["Failed! −8 28 beans by year 4 26 of 28"] and score(tab) == "83"
+  tab.click("Next year")
+  expect gists(tab) == [] and score(tab) == "83"
+  tab.click("Almanac")
+  tab.click("Orders")
+  expect helpers.table_rows(tab, 2)[0] == "28 beans by year 4, Failed 26 of 28, cost 8"
 }
 
 test "an order that was taken and given back costs nothing" {
@@ -123,6 +147,7 @@ test "the rules explain orders, and say when a game is too old to have them" {
   if is_old { tab.store(:local, "farm", `{"farm": 10}`) }
   tab.click("Rules")
   expect tab.has_text(css(".market"), "A filled order pays 50 more bushels at once.")
+  expect tab.has_text(css(".market"), "and costs 4 for each bushel that it's short, and 40 at most")
   expect tab.has_text(css(".market"), "begun before there were orders") == is_old
   expect tab.is_visible("Take a new order, or give it back")
 }

@@ -22,7 +22,7 @@ test "a tie for first place is a win" {
 test "the results split the score, and the charts count only harvests" {
   set_time_limit(2m)
   (taken, score, breakdown) = if each(true, false) {
-    ([1, 2, 3, 4, 5][..], "110", "220 harvested + 50 paid − 160 in penalties")
+    ([1, 2, 3, 4, 5][..], "138", "220 harvested + 50 paid − 132 in penalties")
   } else {
     ([1, 5][..], "320", "220 harvested + 100 paid − 0 in penalties")
   }
@@ -44,13 +44,36 @@ test "the results' Orders tab lists what each farmer made of each order" {
   tab = open_farm(28, plain_moves(28, taken: [1, 2, 3, 4, 5]))
   tab.click("Orders")
   expect tab.texts(css("thead th")) == ["Order", "Old Mabel", "Timid Tilly", "Hasty Hal", "You"]
+  expect tab.texts(css(".standings b")) == ["776", "524", "230", "138"]
   expect table_rows(tab, 5) == [
-    "28 beans by year 4, Passed, Passed, Failed 4 of 28, Filled",
-    "84 wheat by year 6, Filled, Passed, Failed 43 of 84, Failed 13 of 84",
-    "24 pumpkins by year 8, Filled, Passed, Filled, Failed 0 of 24",
-    "40 potatoes by year 10, Filled, Passed, Failed 12 of 40, Failed 11 of 40",
-    "44 potatoes by year 12, Failed 30 of 44, Passed, Failed 3 of 44, Failed 41 of 44",
+    "28 beans by year 4, Passed, Passed, Failed 4 of 28, cost 40, Filled",
+    "84 wheat by year 6, Filled, Passed, Failed 43 of 84, cost 40, Failed 13 of 84, cost 40",
+    "24 pumpkins by year 8, Filled, Passed, Filled, Failed 0 of 24, cost 40",
+    "40 potatoes by year 10, Filled, Passed, Failed 12 of 40, cost 40, Failed 11 of 40, cost 40",
+    "44 potatoes by year 12, Failed 30 of 44, cost 40, Passed, Failed 3 of 44, cost 40, "
+      + "Failed 41 of 44, cost 12",
   ]
+}
+
+test "the penalties, the ranking and the challenge follow what each near miss cost" {
+  tab = open_farm(37, plain_moves(37, taken: [1, 2, 3, 4, 5]))
+  expect tab.texts(css(".breakdown")) == ["132 harvested + 0 paid − 184 in penalties"]
+  expect tab.texts(css(".standings strong, .standings b"))
+    == ["Timid Tilly", "408", "Old Mabel", "359", "Hasty Hal", "104", "You", "−52"]
+  tab.click("Orders")
+  expect tab.texts(css("tbody td, tbody th"))[3..5]
+    == ["Failed 15 of 16, cost 4", "Failed 10 of 16, cost 24"]
+  tab.click("Challenge a friend")
+  expect tab.copied()?.starts_with("I scored −52 bushels in") == true
+}
+
+test "a neighbor's near miss costs less even if the player took no orders" {
+  tab = open_farm(13, plain_moves(13))
+  expect tab.texts(css(".standings strong, .standings b"))
+    == ["Old Mabel", "481", "Timid Tilly", "449", "You", "179", "Hasty Hal", "−9"]
+  tab.click("Orders")
+  expect tab.texts(css("tbody td, tbody th")).chunks(5).map(row => row[1])
+    == ["Passed", "Passed", "Failed 100 of 108, cost 32", "Passed", "Passed"]
 }
 
 test "a score below zero is shown, ranked and shared as it is" {
