@@ -151,3 +151,12 @@ test "a laptop shows two orders in full, with every packet, slot and deck" {
     )
   }
 }
+
+test "on a narrower laptop, an order's terms wrap, and don't run into its title" {
+  set_time_limit(2m)
+  tab = open_farm(36_255, plain_moves(36_255, years: 9, taken: [4]))
+  for width in [1280, 1101, 801] {
+    tab.resize(width, 768)
+    expect not tab.overflows_horizontally(css(".order, .gist"))
+  }
+}

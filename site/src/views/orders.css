@@ -35,7 +35,14 @@
 
 p { margin: 0 }
 
-.gist { display: grid; grid-template-columns: auto 1fr; column-gap: 6px; white-space: nowrap }
+.gist {
+  display: grid;
+  flex: none;
+  grid-template-columns: auto 1fr;
+  column-gap: 6px;
+  white-space: nowrap;
+}
+
 .gist strong { grid-area: 2 / 1 / 3 / 3; font: bold 1.1rem/1.25 var(--font-heading) }
 .news { padding: 0 6px; border-radius: 5px; background: var(--mark); color: #fff }
 
