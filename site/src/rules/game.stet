@@ -4,7 +4,7 @@ import ./calendar { FarmNumber, FieldIndex, Offer, PacketIndex, Year, field_coun
 import ./crops { Card }
 import ./field { Field, is_draw, is_harvest, is_sowing }
 import ./market { Market }
-import ./orders { Order, Penalty }
+import ./orders { Order, Penalty, charge_for }
 import ./plan { Plan }
 import ./planting { Packet }
 import ./soil { Soil }
@@ -69,6 +69,10 @@ pub type Game {
     order.terms.first_year == 2 * at + 1 and order.terms.last_year == 2 * at + 3
   }
   claim every order in @market.orders { is_in_season(order, @year, @phase) }
+  // A game that was started with a flat penalty keeps it for all its orders, and no other has one.
+  claim every order in @market.orders {
+    (order.terms.penalty == :flat) == (@version == :with_orders)
+  }
 
 // Whether an order can stand as it does at this point in a game. So a taken one is settled by the
 // time that its last year's crops are in, and doesn't fail before that.
@@ -118,18 +122,6 @@ pub fn Game.score(self) -> Int {
   claim result == @bushels() + 50 * filled - @market.orders.sum(order => charge_for(order))
 
   @bushels() + @market.paid() - @market.penalties()
-}
-
-// What an order's terms say that it costs, as it stands.
-pub spec fn charge_for(order: Order) -> Int {
-  short = order.terms.size - order.delivered
-  if order.status != :failed {
-    0
-  } else if order.terms.penalty == :flat or short >= 10 {
-    40
-  } else {
-    4 * short
-  }
 }
 
 pub fn Game.nutrients(self) -> Int { @fields.sum(field => field.soil().count(:nutrient)) }

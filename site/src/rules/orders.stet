@@ -30,7 +30,7 @@ pub fn posting_year(index: OrderIndex) -> Year { 2 * index + 1 }
 
 pub fn terms_for(farm: FarmNumber, index: OrderIndex, penalty: Penalty) -> Terms {
   claim result.first_year == 2 * index + 1 and result.last_year == result.first_year + 2
-  claim result.size > 0
+  claim result.size > 0 and result.penalty == penalty
 
   first_year = posting_year(index)
   last_year = first_year + 2
@@ -74,10 +74,27 @@ pub fn Order.short_after(self, bushels: Int) -> Int { max(0, @needed() - bushels
 
 // What it has taken from the score.
 pub fn Order.cost(self) -> Int {
+  claim result == charge_for(self)
+
+  // Failing is never free and never costs more than 40, and nothing else costs anything.
+  claim if @status == :failed { 0 < result <= 40 } else { result == 0 }
+
   if @status != :failed { return 0 }
   match @terms.penalty {
     :flat => max_penalty
     :per_bushel => min(penalty_per_bushel * @needed(), max_penalty)
+  }
+}
+
+// What an order's terms say that it costs, as it stands.
+pub spec fn charge_for(order: Order) -> Int {
+  short = order.terms.size - order.delivered
+  if order.status != :failed {
+    0
+  } else if order.terms.penalty == :flat or short >= 10 {
+    40
+  } else {
+    4 * short
   }
 }
 

@@ -2,7 +2,7 @@
 // calls these functions. Each plays some moves, and its claim is proved for every game.
 import ./calendar { FieldIndex, field_count }
 import ./game { Game, Move }
-import ./orders { Status }
+import ./orders { Order, Status }
 import ./pauses { Pauses }
 import ./planting { Planting }
 
@@ -147,6 +147,24 @@ pub fn an_order_is_settled_just_once(earlier: Game, move: Move) -> Game {
   var game = copy earlier
   game.play(move)
   game
+}
+
+// An order is charged by the move that fails it, and no other move adds to that or gives any back.
+pub fn an_order_is_charged_just_once(earlier: Game, move: Move, at: Size) -> Bool {
+  claim result
+
+  var game = copy earlier
+  game.play(move)
+  now = game.market.orders.get(at) else return earlier.market.orders.get(at) is none
+  was = earlier.market.orders.get(at) else return now.cost() == 0
+  charged = now.cost() - was.cost()
+  if was.status == :open and now.status == :failed { 0 < charged <= 40 } else { charged == 0 }
+}
+
+// On the same terms, bringing in more never costs more.
+pub proof fn a_nearer_miss_costs_no_more(nearer: Order, further: Order) {
+  require nearer.terms == further.terms and further.status == :failed
+  claim if nearer.delivered >= further.delivered { nearer.cost() <= further.cost() }
 }
 
 spec fn may_lead(move: Move, from: Status, to: Status) -> Bool {
