@@ -48,7 +48,7 @@ The brief and the tickets left these open, so they were decided here:
 - A first visit's farm is saved at the first move, so until then a reload deals another. If a save can't be read, the page says so and deals a new farm.
 - Saves stay in the browser's local storage. A browser that's killed can lose its last moves, up to a minute of them, and so can one of two tabs that move at the same instant.
 - A save must outlast a change of the rules. It's replayed from the farm's number and its moves, by the version of the rules that it was started with. A save that has no version is from before orders, so it has none to its end, even if it had no moves, and its neighbors score what they did. Every game that's started now has orders, and near misses that cost less. A link to the farm that's being played starts no game, and carries on with that one.
-- A game that was saved when every failed order cost 40 keeps that rule to its end, since that's what its terms said. That goes for its later orders and its neighbors too, so its score and ranking don't change. Its terms and Rules still give the 40.
+- A game that was saved when every failed order cost 40 keeps that flat penalty to its end, since that's what its terms said. That goes for its later orders and its neighbors too, so its score and ranking don't change. Its terms and Rules still give the 40.
 
 ## The rules that it keeps
 
@@ -86,14 +86,21 @@ These are proved too:
 - An order gains bushels only while it's taken and open, in its three years, and from a harvest of its own crop.
 - Each such order gets what it needs of what the sooner ones leave, even from the last harvest before it's due.
 
-**Every taken order is filled or failed just once, and the score is always the harvests, plus 50 for each filled, less 40 for each failed.** That sum is proved, and so are these:
+**Every taken order is filled or failed just once, and the score is always the harvests, plus 50 for each filled, less what each failed one cost.** That sum is proved, and so are these:
 
 - Orders are posted in years 2, 4, 6, 8 and 10, and never in a game from before orders.
 - An order can be taken or given back just until its first sowing, and only the player's move does either.
 - An order is filled just when it has its whole size. One that's taken and short has failed just when its last year's four crops are in or lost, so none is open at the end.
 - An order's terms never change, and once it's passed, filled or failed, it stays so.
 
-Each order's crop, size and counts of packets are only tested. site/src/rules/market.tests compares the orders' progress and the score with a slow model, after every move of a thousand random games.
+**A failed order is charged just once, and costs what its terms said, never more than 40.** These are proved:
+
+- It costs 4 for each bushel short and 40 at most, or just 40 if its terms have the flat penalty. An order that hasn't failed costs nothing. This assumes that four times its size fits in an Int.
+- In a game that was started with the flat penalty, every order has it, and in any other game none does.
+- It's charged by the move that fails it, and no other move adds to that or gives any back.
+- On the same terms, bringing in more never costs more.
+
+That the page's words for those terms match them is only tested, and so are each order's crop, size and counts of packets. site/src/rules/market.tests compares the orders' progress, their costs and the score with a slow model, after every move of a thousand random games under each penalty.
 
 It's proved that a neighbor who's choosing a move never calls for a draw's luck, another year's offer or an unposted order's terms. How well they play is only tested. Over farms 1 to 200, Mabel averages 600, against 570 without orders.
 
@@ -101,8 +108,8 @@ It's proved that a neighbor who's choosing a move never calls for a draw's luck,
 
 **A saved game reopens with the crops, cards and bushels that it had.** This is tested, and not proved:
 
-- site/src/rules/replay.tests has fingerprints of every offer, and of the place in the pile that every draw takes, on all 99,999 farms. Another covers a thousand whole games, with every crop and kind of move in the fields, both without orders and with all of them taken. Others cover how each neighbor plays 200 farms without orders. These run as native code.
-- site/src/old_saves.tests opens saves from an earlier version in the page itself.
+- site/src/rules/replay.tests has fingerprints of every offer, and of the place in the pile that every draw takes, on all 99,999 farms. Another covers a thousand whole games, with every crop and kind of move in the fields, both without orders and with all of them taken. Others cover how each neighbor plays 200 farms, without orders and under each penalty. These run as native code.
+- site/src/old_saves.tests opens saves from earlier versions in the page itself.
 
 If one of these fails, players' games have changed, so don't record it again.
 
@@ -112,10 +119,10 @@ If one of these fails, players' games have changed, so don't record it again.
 - **That the draws are fair,** which is what makes the risk a true chance. site/src/rules/fairness.tests counts single draws from piles of 1 to 80 cards, runs of draws from one pile, and pairs from different fields, years and farms. It also compares the ruins in 150 games with their risks. Such counts could miss a slight bias. What's proved is that a draw takes the card at `next_position`, and that `draw_stream` gives each draw a number that no other draw or offer has.
 - **That a tab which is out of date only catches up.** Its moves are dropped, including a round of safe draws, and it erases no game that it hasn't shown. The compiler checks that nothing saves but `save_over`, which makes that comparison.
 - **That a link or New farm asks before it erases a game.**
-- **That an old save opens without orders, and that every way to start a game gives it orders.**
+- **That an old save opens by its own rules, without orders or with the flat penalty, and that every way to start a game gives it today's.**
 - The figures in `Crop.printed`, each crop's rates, the offers, the totals, the charts and the ledger.
 - The forecast of a crop's average yield, which is compared with trying every draw on small decks.
-- What the page says of each order.
+- What the page says of each order, and whose orders it lists.
 - Links, keys, double clicks, dragging, the layout on a phone and a laptop, and that Tab reaches each tooltip.
 
 ## The code
