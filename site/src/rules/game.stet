@@ -229,9 +229,11 @@ pub fn Game.play(edit self, move: Move) {
     :give_back_order => @market.answer(@year, is_taken: false)
   }
 
+  prove every order in @market.orders { is_in_season(order, @year, @phase) }
   if @phase == :growing and @fields.all(field => field.planting is none) {
     @phase = :gathered
     @market.fail_due(@year)
+    prove every order in @market.orders { is_in_season(order, @year, :gathered) }
   }
 }
 
