@@ -52,12 +52,12 @@ The brief and the tickets left these open, so they were decided here:
 
 ## The rules that it keeps
 
-The page makes every move through `Game.play`, and the proofs cover any move in any game.
+The page makes every move through `Game.play`, and the proofs cover any move in any game. They assume that no total overflows, and a game's totals are far too small for that.
 
 **A field's deck changes only by what's printed on its crops.** These are proved:
 
-- Sowing and clearing change the count of each kind of card by just what `Crop.printed` gives, stopping at zero.
-- Each deck in a field's history, which `Field.soils` gives to the chart, follows from the one before in that way. No move rewrites that history.
+- When a crop is sown, and again when it's harvested or ruined, the count of each kind of card changes by just the crop's figures in `Crop.printed`, stopping at zero.
+- Each deck in a field's history, which the chart is drawn from, follows from the one before in that way. No move rewrites that history.
 - Each field has just one crop a year, so no crop's changes are skipped or made twice.
 - A field is sown with the packet that was planned for it. A draw or a harvest leaves the other fields as they were, and planning or ending a year changes no field.
 - Drawing never makes or loses a card.
@@ -65,58 +65,59 @@ The page makes every move through `Game.play`, and the proofs cover any move in 
 
 **The risk is the exact share of the remaining cards that would ruin this crop, and other crops' pests never count.** These are proved:
 
-- The risk is a count out of all the cards left. A draw takes one of those cards, and ends the crop just when that card was counted. Otherwise the crop is still growing, with all that it had drawn, including any bite.
+- A risk of 2 in 9 means that nine cards are left, and just two of them would ruin the crop. A draw takes one of the nine. After any of the other seven, the crop is still growing, and keeps all that it had drawn, including any bite.
 - Only the crop's own pests are counted. After another crop's pest, the crop is still growing, is worth the same, and has as many cards to fear as before, in a pile that's one smaller.
 - A crop is lost only to a second of its own pest, drawn from its own field at a risk above zero.
-- A whole round of `Game.safe_draws`, which is behind "Draw while it's safe", leaves every crop growing. It draws once in each field that has no risk and a nutrient left, and in no other.
+- A round of "Draw while it's safe" leaves every crop growing. It draws once in each field that has no risk and a nutrient left, and in no other.
 
 These are proved too:
 
 - A crop is worth its nutrients less its weeds, at its crop's rates and with any good year's bonus. It's never worth less than nothing, and a ruined crop is worth nothing.
-- A harvest adds just that to its field's total, and no other move changes the total. This assumes that the total fits in an Int, and twelve years can't bring it to 4,000.
+- A harvest adds just that to its field's total, and no other move changes the total.
 - The bushels to make up are just what the weeds have cost beyond what the nutrients have earned.
 - A new game starts in the first spring of the farm that was asked for, with nothing planned.
 - A plan holds just the packets that were placed that spring, and never one packet in two fields.
 - Each move is allowed just in its season. A year ends only by the player's move, once all four crops are in or lost, and the twelfth ends the game.
-- A move that isn't allowed changes nothing, and no move makes `Game.play` panic.
+- A move that isn't allowed changes nothing, and no move makes the rules crash.
 
 **A harvested bushel counts toward one order at most, and only toward a taken order for its own crop, within that order's years.** These are proved:
 
 - A move gives the orders, between them, no more than it harvests, and takes nothing from any of them.
 - An order gains bushels only while it's taken and open, in its three years, and from a harvest of its own crop.
-- Each such order gets what it needs of what the sooner ones leave, even from the last harvest before it's due.
+- If two orders want a harvest, the one due sooner gets what it needs, and the other gets what it needs of the rest. Even the last harvest before an order is due counts toward it.
 
-**Every taken order is filled or failed just once, and the score is always the harvests, plus 50 for each filled, less what each failed one cost.** That sum is proved, and so are these:
+**Every taken order is filled or failed just once, and the score is always the harvests, plus 50 for each filled, less what each failed one cost.** These are proved:
 
+- The score is the total harvested, plus that pay, less those costs. Adding the four fields' harvests into that total is only tested.
 - Orders are posted in years 2, 4, 6, 8 and 10, and never in a game from before orders.
-- An order can be taken or given back just until its first sowing, and only the player's move does either.
+- Taking an order or giving it back is allowed just until that spring's fields are sown, and no other move does either. That an order really is taken or given back when the player asks is only tested.
 - An order is filled just when it has its whole size. One that's taken and short has failed just when its last year's four crops are in or lost, so none is open at the end.
 - An order's terms never change, and once it's passed, filled or failed, it stays so.
 
 **A failed order is charged just once, and costs what its terms said, never more than 40.** These are proved:
 
-- It costs 4 for each bushel short and 40 at most, or just 40 if its terms have the flat penalty. An order that hasn't failed costs nothing. This assumes that four times its size fits in an Int.
+- It costs 4 for each bushel short and 40 at most, or just 40 if its terms have the flat penalty. An order that hasn't failed costs nothing.
 - In a game that was started with the flat penalty, every order has it, and in any other game none does.
 - It's charged by the move that fails it, and no other move adds to that or gives any back.
 - On the same terms, bringing in more never costs more.
 
 That the page's words for those terms match them is only tested, and so are each order's crop, size and counts of packets. site/src/rules/market.tests compares the orders' progress, their costs and the score with a slow model, after every move of a thousand random games under each penalty.
 
-It's proved that a neighbor who's choosing a move never calls for a draw's luck, another year's offer or an unposted order's terms. How well they play is only tested. Over farms 1 to 200, Mabel averages 600, against 570 without orders.
+It's proved that a neighbor who's choosing a move never looks up the next card, another year's packets or an order that isn't posted yet. How well they play is only tested. Over farms 1 to 200, Mabel averages 600, against 570 without orders.
 
-**No draw is made in a field within 0.7 seconds of an automatic draw's bite there.** It's proved that `Pauses`, given the game before and after a round of draws, holds back a bitten field's draw for just that long, leaves the other fields' pauses as they were, and holds back no other kind of move. That the page tells it of each round, and heeds it, is only tested. site/src/pausing.tests does so with clicks, keys, reloads and two tabs.
+**No draw is made in a field within 0.7 seconds of an automatic draw's bite there.** The rule for the pause is proved: it lasts just that long, holds back only draws, and leaves the other fields as they were. That the page applies the rule after each round of automatic draws is only tested. site/src/pausing.tests tries it with clicks, keys, reloads and two tabs.
 
 **A saved game reopens with the crops, cards and bushels that it had.** This is tested, and not proved:
 
 - site/src/rules/replay.tests has fingerprints of every offer, and of the place in the pile that every draw takes, on all 99,999 farms. Another covers a thousand whole games, with every crop and kind of move in the fields, both without orders and with all of them taken. Others cover how each neighbor plays 200 farms, without orders and under each penalty. These run as native code.
 - site/src/old_saves.tests opens saves from earlier versions in the page itself.
 
-If one of these fails, players' games have changed, so don't record it again.
+If one of these fails, players' games have changed, so don't replace its fingerprint or its expected results.
 
 **The proofs stop at the rules.** They don't say that a button makes the right move, that the page shows what the rules worked out, or that the random numbers are good. Those are only tested, as is everything else:
 
 - **That the packets' words, the decks and the displayed risk match the rules.** site/src/audit.tests plays three farms for twelve years each, and checks all four fields after every draw or harvest that it clicks, using only what's on the page. Between them, they sow all five packets and all six crops, use the safe draws, and reach a pile's last card and the largest deck. The percentage is proved to be within half a point of the exact share, but its text and its "≈" are only tested.
-- **That the draws are fair,** which is what makes the risk a true chance. site/src/rules/fairness.tests counts single draws from piles of 1 to 80 cards, runs of draws from one pile, and pairs from different fields, years and farms. It also compares the ruins in 150 games with their risks. Such counts could miss a slight bias. What's proved is that a draw takes the card at `next_position`, and that `draw_stream` gives each draw a number that no other draw or offer has.
+- **That the draws are fair,** which is what makes the risk a true chance. site/src/rules/fairness.tests counts single draws from piles of 1 to 80 cards, runs of draws from one pile, and pairs from different fields, years and farms. It also compares the ruins in 150 games with their risks. Such counts could miss a slight bias. What's proved is that a draw takes the card that the farm's random numbers pick, and that `draw_stream`, which says which of those numbers to use, never gives two of a farm's draws, or a draw and an offer, the same answer.
 - **That a tab which is out of date only catches up.** Its moves are dropped, including a round of safe draws, and it erases no game that it hasn't shown. The compiler checks that nothing saves but `save_over`, which makes that comparison.
 - **That a link or New farm asks before it erases a game.**
 - **That an old save opens by its own rules, without orders or with the flat penalty, and that every way to start a game gives it today's.**
