@@ -45,16 +45,29 @@ test "a crop can be harvested just after an automatic bite, and the safe draws g
   expect cards_drawn(tab, 0) == "weed weed nutrient nutrient mouse"
 }
 
-test "a bite from the player's own Draw brings no pause" {
-  tab = open_farm()
-  sow_in_order(tab)
-  for _ in 0..4 {
-    tab.click("Draw from Oak Field")
+fn draw_twice(tab: BrowserTab, field: FieldIndex, by_key: Bool) {
+  if by_key {
+    tab.press("{field + 1}")
     wait(100ms)
+    tab.press("{field + 1}")
+  } else {
+    tab.double_click(css("#field-{field} .draw"))
   }
+}
 
-  expect cards_drawn(tab, 1) == "nutrient nutrient snail snail"
-  expect tab.is_visible("The snails got the pumpkins.")
+test "a double Draw stops at a bite, and counts twice if there's none" {
+  tab = open_farm(15)
+  sow_in_order(tab)
+  by_key = each(false, true)
+  draw_twice(tab, 2, by_key)
+  expect cards_drawn(tab, 2) == "moth"
+  expect tab.is_visible("Risk 1 in 9") and tab.is_disabled("Draw from Mill Field")
+  draw_twice(tab, 3, by_key)
+  expect cards_drawn(tab, 3) == "nutrient nutrient"
+  expect tab.is_visible("Harvest 8 from Chapel Field")
+  wait(1s)
+  tab.click("Draw from Mill Field")
+  expect tab.is_visible("The moths got the cabbages.")
 }
 
 test "a paused Draw looks unavailable for just 0.7 seconds, and keeps the focus" {
