@@ -14,6 +14,13 @@ import ./views/results { Results }
 // Every save goes through the function that first checks that this tab is up to date.
 claim never uses Storage.set except [session.save_over]
 
+// Whoever makes a move, it goes through the function that keeps the pauses.
+claim never uses session.save_over except [
+  session.play_together,
+  session.start_farm,
+  session.play_again,
+]
+
 task follow_link { sharing.follow_link() }
 
 view Page() {

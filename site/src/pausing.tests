@@ -1,4 +1,4 @@
-// Draw pauses after an automatic draw's bite. views/growing.tests lists farm 10's cards.
+// Draw pauses after a bite. views/growing.tests lists farm 10's cards.
 import random
 import test_tabs { BrowserTab, css, open_tab, wait }
 import ./helpers { open_farm, plan_in_order, sow_in_order }
@@ -105,6 +105,15 @@ test "the pause holds in another tab, and after a reload" {
   expect first.is_visible("The snails got the pumpkins.")
 }
 
+test "the bite that ruins a crop holds its field too, however soon the next is sown" {
+  tab = open_farm(15, plan_in_order + [:sow, :draw(2), :harvest(0), :harvest(1), :harvest(3)])
+  for key in "3 s q 1 w 2 e 3 r 4 s 3".words() { tab.press(key) }
+  expect tab.is_visible("Summer, year 2") and cards_drawn(tab, 2) == ""
+  wait(700ms)
+  tab.press("3")
+  expect tab.count(css("#field-2 .drawn .face")) == 1
+}
+
 type Way = click | digit | enter
 type Step = draw | harvest | draw_safely | reload | change_tab | watch
 
@@ -123,7 +132,6 @@ fn bites_shown(tab: BrowserTab, field: FieldIndex) -> Int {
   tab.count(css("#field-{field} [data-role=own_pest]"))
 }
 
-// A bite that the player didn't draw is an automatic one.
 fn Watcher.look(edit self, tab: BrowserTab) {
   for field in 0..4 {
     bites = bites_shown(tab, field)
@@ -140,21 +148,26 @@ fn Watcher.draw(edit self, tab: BrowserTab, field: FieldIndex, way: Way) {
   is_paused = @time_left[field] > 0s
   expect (cards_drawn(tab, field) == earlier) == is_paused
   expect looked_paused == is_paused
-  @bites[field] = bites_shown(tab, field)
+  @look(tab)
 }
 
-test "in any tab, a Draw is dropped just when it's within 0.7 seconds of an automatic bite there" {
+test "in any tab, a Draw is dropped just when it's within 0.7 seconds of any bite there" {
   set_time_limit(5m)
-  farm = each(1..=12)
+  farm = each(1..=18)
   var rng = random.new(farm)
   var tab = open_farm(farm, plan_in_order + [:sow])
   var other = open_tab("/"), watcher = Watcher {}
-  tab.press("s")
+
+  // On the last few farms, the player makes the first draws.
+  if farm <= 12 { tab.press("s") }
   for _ in 0..16 {
     way = Way.all[rng.below(Way.all.size)]
     watcher.look(tab)
     match Step.all[rng.below(Step.all.size)] {
-      :draw => watcher.draw(tab, rng.below(4), way)
+      :draw => {
+        field = rng.below(4)
+        for _ in 0..3 { watcher.draw(tab, field, way) }
+      }
       :harvest => tab.press(["q", "w", "e", "r"][rng.below(4)])
       :draw_safely => if tab.count(css(".draw")) > 0 { tab.press("s") }
       :reload => tab.reload()

@@ -44,11 +44,11 @@ pub fn only_a_risk_taken_loses_a_crop(earlier: Game, move: Move, index: FieldInd
     and lost.drawn.last() == some(:pest(shown.packet.crop))
 }
 
-// For 0.7 seconds after an automatic draw's bite, that field takes no draw, and then it does again.
+// For 0.7 seconds after a crop draws its own pest, its field takes no draw, and then it does again.
 // A field that wasn't bitten waits no more or less than it would have.
-pub fn an_automatic_bite_leaves_time_to_read(
+pub fn a_bite_leaves_time_to_read(
   earlier: Game,
-  later: Game,
+  move: Move,
   pauses: Pauses,
   index: FieldIndex,
   drawn_at: Moment,
@@ -56,10 +56,19 @@ pub fn an_automatic_bite_leaves_time_to_read(
 ) -> Bool {
   claim result
 
-  shown = earlier.fields[index].planting else return true
-  growing = later.fields[index].planting else return true
-  wait = pauses.after_draws(earlier, later, drawn_at).time_left(:draw(index), now)
-  if growing.bites() <= shown.bites() { return wait == pauses.time_left(:draw(index), now) }
+  var game = copy earlier
+  game.play(move)
+  wait = pauses.after_draws(earlier, game, drawn_at).time_left(:draw(index), now)
+  if move != :draw(index) or not is_growing(earlier, index) {
+    return wait == pauses.time_left(:draw(index), now)
+  }
+
+  field = game.fields[index]
+  crop = field.planting else field.seasons.last()?.grown else return false
+  if crop.drawn.last() != some(:pest(crop.packet.crop)) {
+    return wait == pauses.time_left(:draw(index), now)
+  }
+
   now < drawn_at or (wait is not none) == (now - drawn_at < 700ms)
 }
 
