@@ -32,7 +32,7 @@ At the end, a chart shows each field's yields above the makeup of its soil, and 
 The brief and the tickets left these open, so they were decided here:
 
 - Since the first pest is survived, the risk is zero until one has been drawn.
-- When an automatic draw bites a crop, that field's Draw looks unavailable for 0.7 seconds, and drops any click or key. That holds in other tabs and after a reload too, by the device's clock. A bite from the player's own Draw brings no pause.
+- When a crop is bitten, whoever drew the card, that field's Draw looks unavailable for 0.7 seconds, and drops any click or key. That holds in other tabs and after a reload too, by the device's clock. The bite that ruins a crop holds its field as well, should the next be sown that soon. Quick draws that don't bite all count.
 - "Safe" means only that the crop can't be ruined, so safe draws can turn up weeds and lower a harvest.
 - A double click or tap on "Sow the fields", on a field's slot or on an order's button counts once. Each press of a key counts.
 - A crop is wanted, and its packets are marked, while an order for it is taken and open. An order that's only posted marks none.
@@ -105,7 +105,7 @@ That the page's words for those terms match them is only tested, and so are each
 
 It's proved that a neighbor who's choosing a move never looks up the next card, another year's packets or an order that isn't posted yet. How well they play is only tested. Over farms 1 to 200, Mabel averages 600, against 570 without orders.
 
-**No draw is made in a field within 0.7 seconds of an automatic draw's bite there.** The rule for the pause is proved: it lasts just that long, holds back only draws, and leaves the other fields as they were. That the page applies the rule after each round of automatic draws is only tested. site/src/pausing.tests tries it with clicks, keys, reloads and two tabs.
+**No draw is made in a field within 0.7 seconds of any bite there.** The rule for the pause is proved: any draw of a crop's own pest starts it and no other move does, it lasts just that long, holds back only draws, and leaves the other fields as they were. The compiler checks that every move is saved by `play_together`. That this applies the rule is only tested. site/src/pausing.tests tries it with clicks, keys, reloads and two tabs.
 
 **A saved game reopens with the crops, cards and bushels that it had.** This is tested, and not proved:
 

@@ -1,6 +1,6 @@
 // Plays whole games as a suspicious player would, and checks the spec's rules by nothing but the
 // words on the page. It shares no code with the rules.
-import test_tabs { BrowserTab, css }
+import test_tabs { BrowserTab, css, wait }
 import ./helpers { draw_safe_cards, open_farm, sow }
 
 with test_tabs
@@ -203,6 +203,7 @@ fn Player.grow(self, tab: BrowserTab, edit notes: List<Note>) {
         cards = new_cards(tab, field, notes[field])
         expect cards.size == 1 and notes[field].cards()[cards[0]] > 0
         notes[field].drawn.push(cards[0])
+        if cards[0] == notes[field].packet.own_pest() { wait(700ms) }
       } else {
         tab.click(css("#field-{field} .harvest"))
         notes[field].is_harvested = true
@@ -258,19 +259,19 @@ fn audit(farm: Int, player: Player) -> List<Note> {
 
 // Each test ends by making sure that its game met the cases that it's there for.
 test "for twelve years, each deck follows its packets and each risk is exact" {
-  set_time_limit(5m)
+  set_time_limit(20m)
   crops = audit(6, :steady)
   expect crops.any(note => note.is_ruined()) and crops.any(note => note.bushels() > 0)
 }
 
 test "the same holds for all six crops, and safe draws stop just where the risk begins" {
-  set_time_limit(5m)
+  set_time_limit(20m)
   crops = audit(99_999, :careful)
   expect Set.of(crops.filter(note => note.bushels() > 0).map(note => note.packet.name)).size == 6
 }
 
 test "the same holds in the largest deck, in worn-out soil, and down to a pile's last card" {
-  set_time_limit(5m)
+  set_time_limit(20m)
   crops = audit(1, :reckless)
   expect crops.any(note => note.cards().sum() == 73) and crops.any(note => note.found[0] == 0)
   expect crops.any(note => note.drawn.size == note.found.sum() + 2)

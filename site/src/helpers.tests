@@ -35,8 +35,13 @@ pub fn sow(tab: BrowserTab, packets: [Int]) {
 
 pub fn sow_in_order(tab: BrowserTab) { sow(tab, [0, 1, 2, 3]) }
 
+// Draws this many cards, and waits out any pause before each.
 pub fn draw(tab: BrowserTab, field: Int, cards: Int) {
-  for _ in 0..cards { tab.click(css("#field-{field} .draw")) }
+  button = css("#field-{field} .draw")
+  for _ in 0..cards {
+    if tab.is_disabled(button) { wait(700ms) }
+    tab.click(button)
+  }
 }
 
 pub fn draw_safe_cards(tab: BrowserTab) {

@@ -56,14 +56,17 @@ task show_pauses {
 pub fn random_farm() -> FarmNumber { 1 + Random.below(calendar.max_farm_number) }
 
 pub fn play(move: Move) {
-  if @game.allows(move) { play_together([move], @saved.value.pauses) }
+  if @game.allows(move) { play_together([move]) }
 }
 
 // Makes all of these moves and saves the pauses that they leave, or does nothing.
-fn play_together(moves: [Move], pauses: Pauses) {
+fn play_together(moves: [Move]) {
   @held = none
   (shown, now) = (@saved.value, Clock.now())
   if moves.any(move => shown.pauses.time_left(move, now) is not none) { return }
+  var later = copy @game
+  for move in moves { later.play(move) }
+  pauses = shown.pauses.after_moves(@game, later, now)
   _ = save_over(shown, Saved { ..shown, moves: shown.moves + moves, pauses })
 }
 
@@ -154,10 +157,7 @@ action draw_safe_cards() {
   skip if running
 
   while not @game.safe_draws().is_empty() {
-    draws = @game.safe_draws()
-    var later = copy @game
-    for move in draws { later.play(move) }
-    play_together(draws, @saved.value.pauses.after_draws(@game, later, Clock.now()))
+    play_together(@game.safe_draws())
     await sleep(280ms)
   }
 }

@@ -1,19 +1,19 @@
-// After an automatic draw bites a crop, its field takes no draw until the new risk can be read.
+// After a crop is bitten, its field takes no draw until the new risk can be read.
 import json { Json }
 import ./calendar { FieldIndex, field_count }
 import ./game { Game, Move }
 
 const pause_length = 700ms
 
-// When an automatic draw last bit each field's crop.
+// When a crop was last bitten in each field.
 pub type Pauses { bitten_at: [Moment?; field_count] }
 
 pub Pauses is Json
 
 pub fn Pauses.new() -> Pauses { Pauses { bitten_at: [none; field_count] } }
 
-// The pauses once automatic draws have turned `earlier` into `later`.
-pub fn Pauses.after_draws(self, earlier: Game, later: Game, now: Moment) -> Pauses {
+// The pauses once some moves have turned `earlier` into `later`.
+pub fn Pauses.after_moves(self, earlier: Game, later: Game, now: Moment) -> Pauses {
   claim every index in 0..field_count {
     spec is_bitten = bites(later, index) > bites(earlier, index)
     result.bitten_at[index] == if is_bitten { some(now) } else { @bitten_at[index] }
@@ -27,7 +27,11 @@ pub fn Pauses.after_draws(self, earlier: Game, later: Game, now: Moment) -> Paus
   next
 }
 
-fn bites(game: Game, index: FieldIndex) -> Int { game.fields[index].planting?.bites() else 0 }
+// The bites on a field's latest crop, even one that they've just ruined.
+fn bites(game: Game, index: FieldIndex) -> Int {
+  field = game.fields[index]
+  field.planting?.bites() else field.seasons.last()?.grown.bites() else 0
+}
 
 // How much longer this move has to wait, or none if it needn't.
 pub fn Pauses.time_left(self, move: Move, now: Moment) -> Duration? {

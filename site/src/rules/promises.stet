@@ -58,7 +58,7 @@ pub fn a_bite_leaves_time_to_read(
 
   var game = copy earlier
   game.play(move)
-  wait = pauses.after_draws(earlier, game, drawn_at).time_left(:draw(index), now)
+  wait = pauses.after_moves(earlier, game, drawn_at).time_left(:draw(index), now)
   if move != :draw(index) or not is_growing(earlier, index) {
     return wait == pauses.time_left(:draw(index), now)
   }
