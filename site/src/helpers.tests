@@ -108,11 +108,21 @@ pub fn with_plain_summer(farm: Int, planned: List<Move>) -> List<Move> {
   moves
 }
 
-// Farm 28 in year 4, played plainly until only Chapel Field's beans are left, with no cards drawn.
+// Plain play until only Chapel Field is left in this year, with no cards drawn there.
+fn moves_to_last_field(farm: Int, year: Int, taken: [Int] = []) -> List<Move> {
+  var moves = plain_moves(farm, year, taken)
+  while moves.last() is some(:end_year | :harvest(3) | :draw(3)) { _ = moves.pop() }
+  moves
+}
+
+pub fn open_at_last_field(farm: Int, year: Int, taken: [Int] = []) -> BrowserTab {
+  open_farm(farm, moves_to_last_field(farm, year, taken))
+}
+
+// Farm 28 in year 4, when only Chapel Field's beans are left.
 // `answers` is what was done with the first order, which is for 28 beans.
 pub fn open_at_last_beans(answers: List<Move> = [:take_order]) -> BrowserTab {
-  var moves = plain_moves(28, years: 4)
-  while moves.last() is some(:end_year | :harvest(3) | :draw(3)) { _ = moves.pop() }
+  moves = moves_to_last_field(28, 4)
   posted_at = plain_moves(28, years: 1).size
   open_farm(28, moves[..posted_at] + answers + moves[posted_at..])
 }
