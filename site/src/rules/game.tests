@@ -48,3 +48,37 @@ test "whatever the moves, each field has one crop a year" (farm: FarmNumber, mov
     }
   }
 }
+
+// Whether this field's harvest alone would fill an order that's due, found by harvesting it.
+fn fills_due_order(game: Game, index: FieldIndex) -> Bool {
+  due = game.market.orders.find_where(it => it.status == :open and it.terms.last_year == game.year)
+    else return false
+  var later = copy game
+  later.play(:harvest(index))
+  later.market.orders[due].status is :filled(_)
+}
+
+test "on 200 farms with every order taken, no safe draw spoils a harvest that would fill one" {
+  set_time_limit(2m)
+  var draws_at_stake = 0
+  for farm in 1..=200 {
+    var game = Game(farm)
+    while game.phase != :over {
+      for move in [Move.take_order] + sow_in_order { game.play(move) }
+      for index in 0..field_count {
+        while game.safe_draws().has(:draw(index)) {
+          was_enough = fills_due_order(game, index)
+          game.play(:draw(index))
+          if was_enough { draws_at_stake += 1 }
+          expect not was_enough or fills_due_order(game, index)
+        }
+
+        game.play(:harvest(index))
+      }
+
+      game.play(:end_year)
+    }
+  }
+
+  expect draws_at_stake > 100
+}

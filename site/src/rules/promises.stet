@@ -28,6 +28,28 @@ pub fn safe_draws_lose_no_crop(earlier: Game) -> Bool {
   true
 }
 
+// If a field's harvest would fill an order that's due this year, it still would after a whole round
+// of "Draw while it's safe".
+pub fn safe_draws_lose_no_order(earlier: Game, index: FieldIndex, order: Order) -> Bool {
+  claim result
+
+  is_due = order.status == :open and order.terms.last_year == earlier.year
+  if not (earlier.market.orders.has(order) and is_due and would_fill(earlier, index, order)) {
+    return true
+  }
+
+  var game = copy earlier
+  draws = earlier.safe_draws()
+  for at, move in draws {
+    invariant would_fill(game, index, order)
+    invariant if draws[at..].has(:draw(index)) { game.fields[index] == earlier.fields[index] }
+
+    game.play(move)
+  }
+
+  would_fill(game, index, order)
+}
+
 // A crop that the player hasn't harvested is lost only to a draw from its own field, at a risk
 // above zero, of a second of its own pest.
 pub fn only_a_risk_taken_loses_a_crop(earlier: Game, move: Move, index: FieldIndex) -> Bool {
@@ -188,6 +210,12 @@ spec fn may_lead(move: Move, from: Status, to: Status) -> Bool {
 
 fn harvested_by(game: Game, move: Move) -> Planting? {
   if move is :harvest(index) { game.fields[index].planting } else { none }
+}
+
+fn would_fill(game: Game, index: FieldIndex, order: Order) -> Bool {
+  growing = game.fields[index].planting else return false
+  growing.packet.crop == order.terms.crop
+    and order.delivered + growing.bushels() >= order.terms.size
 }
 
 fn is_growing(game: Game, index: FieldIndex) -> Bool { game.fields[index].planting is not none }
