@@ -21,6 +21,7 @@ At the end, a chart shows each field's yields above the makeup of its soil, and 
 - An order is posted in the spring of years 2, 4, 6, 8 and 10, and runs for that year and the next two. Until that spring's fields are sown, you may take it or give it back, by its button or the A key. One that isn't taken goes, and costs nothing.
 - It's for the crop that has its good year in the order's last year. Its size is four times the bushels per nutrient, with any good year's bonus, of all that crop's packets in its three years.
 - A harvest counts at once toward the taken, open order for its crop. If there are two, the one due sooner gets what it needs, and the other gets the rest. Nothing is kept for later orders, and a ruined crop gives nothing.
+- "Draw while it's safe" skips a field while its harvest would fill an order that's due this year, and a weed in its pile would leave that order short. The field says so, and your own Draw still works. Each field is judged by its own harvest alone, and an order that's due later stops nothing.
 - A filled order pays 50 bushels at once. One that's still short when its last year's fourth crop is in or lost fails. It costs 4 for each bushel that it's short, and 40 at most, so 1 short costs 4, 9 short costs 36, and 10 or more costs 40.
 - An order's terms give that rule before it's taken. If it fails, its announcement and its line in the Orders tab say what it cost.
 - Your score is all your harvests, plus pay, less penalties, and can go below zero. The years' figures, the charts and the forecasts count only harvests.
@@ -33,7 +34,7 @@ The brief and the tickets left these open, so they were decided here:
 
 - Since the first pest is survived, the risk is zero until one has been drawn.
 - When a crop is bitten, whoever drew the card, that field's Draw looks unavailable for 0.7 seconds, and drops any click or key. That holds in other tabs and after a reload too, by the device's clock. The bite that ruins a crop holds its field as well, should the next be sown that soon. Quick draws that don't bite all count.
-- "Safe" means only that the crop can't be ruined, so safe draws can turn up weeds and lower a harvest.
+- A "safe" draw can't ruin the crop, but it can turn up a weed and lower the harvest. A field that has been bitten, or has no nutrients left, gives that as its reason for stopping, even if an order is at stake too.
 - A double click or tap on "Sow the fields", on a field's slot or on an order's button counts once. Each press of a key counts.
 - A crop is wanted, and its packets are marked, while an order for it is taken and open. An order that's only posted marks none.
 - A ruined crop, or one that's harvested with no draws, changes the soil like any other.
@@ -68,7 +69,9 @@ The page makes every move through `Game.play`, and the proofs cover any move in 
 - A risk of 2 in 9 means that nine cards are left, and just two of them would ruin the crop. A draw takes one of the nine. After any of the other seven, the crop is still growing, and keeps all that it had drawn, including any bite.
 - Only the crop's own pests are counted. After another crop's pest, the crop is still growing, is worth the same, and has as many cards to fear as before, in a pile that's one smaller.
 - A crop is lost only to a second of its own pest, drawn from its own field at a risk above zero.
-- A round of "Draw while it's safe" leaves every crop growing. It draws once in each field that has no risk and a nutrient left, and in no other.
+- A round of "Draw while it's safe" leaves every crop growing. It draws once in each field that has no risk and a nutrient left, unless a weed there would cost an order that's due, and in no other.
+
+**Safe draws never leave a field short of an order that's due this year, once its harvest would fill it.** That's proved for a whole round of them. So is the rule for skipping a field, which stops them in no other case. That the field says why is only tested.
 
 These are proved too:
 

@@ -1,6 +1,6 @@
 // Safe draws stop before a weed can cost an order that's due this year.
 import test_tabs { BrowserTab, css, wait }
-import ./helpers { draw, draw_safe_cards, open_at_last_field }
+import ./helpers { draw, draw_safe_cards, open_at_last_field, open_farm }
 
 with test_tabs
 
@@ -38,9 +38,18 @@ test "the player's own Draw still works, and safe draws go on once a weed can be
   tab = open_at_last_field(20, year: 6, taken: [2])
   draw_safe_cards(tab)
   expect cards_drawn(tab) == 6 and tab.is_visible("Harvest 12 from Chapel Field")
-  expect tab.count(css("#field-3 .spread [data-tone=weed]")) == 1 and tab.is_visible(reason)
+  expect tab.has_text(css("#field-3 .makeup"), ", 1 weed,") and tab.is_visible(reason)
   draw(tab, 3, 1)
   expect tab.is_visible("Harvest 15 from Chapel Field") and not tab.is_visible(reason)
   draw_safe_cards(tab)
   expect tab.is_visible("Harvest 24 from Chapel Field")
+}
+
+test "the rules give the stop's limits" {
+  tab = open_farm()
+  tab.click("Rules")
+  expect tab.has_text(
+    css(".market"),
+    "Each field is judged by its own harvest alone, and an order that's due later stops nothing.",
+  )
 }

@@ -130,12 +130,14 @@ pub fn Game.bushels_in(self, year: Year) -> Int {
   @fields.sum(field => field.seasons.get(year)?.grown.bushels() else 0)
 }
 
-// A draw for each field in which there's still something to gain and no risk of ruin.
+// A draw for each field in which there's still something to gain, and no risk to its crop or to an
+// order that's due.
 pub fn Game.safe_draws(self) -> List<Move> {
   claim every move in result { move is :draw(index) and @is_safe_to_draw(index) }
   claim every index in 0..field_count {
     spec has_nutrient = @fields[index].planting?.pile.has(:nutrient) == true
-    result.has(:draw(index)) == (@is_safe_to_draw(index) and has_nutrient)
+    result.has(:draw(index))
+      == (@is_safe_to_draw(index) and has_nutrient and not @weed_would_cost_order(index))
   }
 
   // A field's first draw may be a bite, so a second wouldn't be safe.
@@ -145,10 +147,40 @@ pub fn Game.safe_draws(self) -> List<Move> {
 
   var draws = List<Move>()
   for index, field in @fields {
-    if field.planting?.has_safe_draw() == true { draws.push(:draw(index)) }
+    invariant every other in 0..field_count {
+      draws.has(:draw(other))
+        == (other < index
+          and @fields[other].planting?.has_safe_draw() == true
+          and not @weed_would_cost_order(other))
+    }
+
+    if field.planting?.has_safe_draw() == true and not @weed_would_cost_order(index) {
+      draws.push(:draw(index))
+    }
   }
 
   draws
+}
+
+// Whether this field's harvest alone would fill an order that's due this year, but wouldn't after
+// a weed that's in its pile.
+pub fn Game.weed_would_cost_order(self, index: FieldIndex) -> Bool {
+  claim result
+    == (@fields[index].planting is some(crop)
+      and crop.pile.has(:weed)
+      and any order in @market.orders {
+        spec is_due = order.status == :open and order.terms.last_year == @year
+        spec spare = order.delivered + crop.bushels() - order.terms.size
+        is_due and order.terms.crop == crop.packet.crop and 0 <= spare < crop.packet.crop.per_weed
+      })
+
+  growing = @fields[index].planting else return false
+  (now, weedier) = (growing.bushels(), growing.bushels() + growing.packet.worth(:weed))
+  growing.pile.has(:weed) and @market.orders.any(order => {
+    order.wants(growing.packet.crop)
+      and order.terms.last_year == @year
+      and weedier < order.needed() <= now
+  })
 }
 
 // Whether a crop is growing here that no card in its pile would ruin.

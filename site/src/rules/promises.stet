@@ -1,6 +1,8 @@
 // The harms that must never come to a player, in terms of the moves that the page makes. Nothing
 // calls these functions. Each plays some moves, and its claim is proved for every game.
 import ./calendar { FieldIndex, field_count }
+import ./crops { Card }
+import ./field { is_draw }
 import ./game { Game, Move }
 import ./orders { Order, Status }
 import ./pauses { Pauses }
@@ -42,12 +44,40 @@ pub fn safe_draws_lose_no_order(earlier: Game, index: FieldIndex, order: Order) 
   draws = earlier.safe_draws()
   for at, move in draws {
     invariant would_fill(game, index, order)
-    invariant if draws[at..].has(:draw(index)) { game.fields[index] == earlier.fields[index] }
+    invariant every later in draws[at..] {
+      later != :draw(index) or identical(game.fields[index], earlier.fields[index])
+    }
 
+    prove move is :draw(_)
+    spec before = game
     game.play(move)
+    if move == :draw(index) {
+      proof a_safe_draw_keeps_enough(earlier, game, index, order)
+    } else {
+      prove identical(game.fields[index], before.fields[index])
+    }
   }
 
   would_fill(game, index, order)
+}
+
+proof fn a_safe_draw_keeps_enough(earlier: Game, later: Game, index: FieldIndex, order: Order) {
+  require earlier.market.orders.has(order) and would_fill(earlier, index, order)
+  require order.status == :open and order.terms.last_year == earlier.year
+  require earlier.is_safe_to_draw(index) and not earlier.weed_would_cost_order(index)
+  require any card: Card { is_draw(earlier.fields[index], card, later.fields[index]) }
+  claim would_fill(later, index, order)
+
+  was = earlier.fields[index].planting else return
+  prove later.fields[index].planting is not none
+  now = later.fields[index].planting else return
+  card = now.drawn.last() else return
+  prove now.drawn == was.drawn + [card] and now.packet == was.packet and was.pile.has(card)
+  prove now.tally() == was.tally() + was.packet.worth(card)
+  prove order.needed() > 0
+  prove was.tally() >= order.needed()
+  prove card != :weed or was.tally() - was.packet.crop.per_weed >= order.needed()
+  prove now.tally() >= order.needed()
 }
 
 // A crop that the player hasn't harvested is lost only to a draw from its own field, at a risk
@@ -215,7 +245,7 @@ fn harvested_by(game: Game, move: Move) -> Planting? {
 fn would_fill(game: Game, index: FieldIndex, order: Order) -> Bool {
   growing = game.fields[index].planting else return false
   growing.packet.crop == order.terms.crop
-    and order.delivered + growing.bushels() >= order.terms.size
+    and growing.bushels() >= order.terms.size - order.delivered
 }
 
 fn is_growing(game: Game, index: FieldIndex) -> Bool { game.fields[index].planting is not none }

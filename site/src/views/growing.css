@@ -67,6 +67,8 @@ p { margin: 0 }
   text-align: end;
 }
 
+.stopped { text-align: center; text-wrap: balance }
+
 .outcome {
   align-items: center;
   justify-content: center;

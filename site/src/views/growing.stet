@@ -40,6 +40,9 @@ pub view GrowingField(index: FieldIndex, planting: Planting) {
   }
   <div class="shortfall">
     if planting.shortfall() > 0 { <p>"{words.bushels(planting.shortfall())} to make up"</p> }
+    if planting.has_safe_draw() and session.game.weed_would_cost_order(index) {
+      <p class="stopped">"Safe draws stop: a weed would leave it short."</p>
+    }
   </div>
   <Drawn planting={planting}/>
   <Spread

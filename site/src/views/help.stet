@@ -83,6 +83,11 @@ view OrderRules() {
       "for later orders, and a ruined crop gives nothing."
     </p>
     <p>
+      "“Draw while it's safe” skips a field whose harvest would fill an order that's due this "
+      "year, if a weed in its pile would leave that order short. Your own Draw still works. Each "
+      "field is judged by its own harvest alone, and an order that's due later stops nothing."
+    </p>
+    <p>
       "A filled order pays {pay} more bushels at once. One that's still short when its last year's "
       "fourth crop is in or lost fails, and costs "
       if session.game.version == :with_orders {
