@@ -1,4 +1,4 @@
-// Spring on a phone's screen of 390 by 800, and on a laptop's of 1366 by 768.
+// Spring on a phone's screen of 390 by 800, on a laptop's of 1366 by 768, and on those between.
 import test_tabs { BoundingBox, BrowserTab, css, open_blank_tab }
 import ./helpers { open_at_last_beans, open_farm, plain_moves }
 import ./rules/game { Move }
@@ -158,5 +158,27 @@ test "on a narrower laptop, an order's terms wrap, and don't run into its title"
   for width in [1280, 1101, 801] {
     tab.resize(width, 768)
     expect not tab.overflows_horizontally(css(".order, .gist"))
+  }
+}
+
+// All five are in one row, between the screen's left and right edges.
+fn check_side_by_side(tab: BrowserTab, width: Int) {
+  boxes = tab.bounding_boxes(css(".packet"))
+  expect boxes.size == 5 and not tab.overflows_horizontally(css("html, .tray"))
+  var left = 0.0
+  for box in boxes {
+    expect box.y == boxes[0].y and left <= box.x and box.x + box.width <= F64(width)
+    left = box.x + box.width
+  }
+}
+
+test "a tablet, or a phone on its side, has all five packets side by side" {
+  set_time_limit(2m)
+  tab = open_phone(28)
+  for (width, height) in [(600, 960), (768, 1024), (820, 1180), (844, 390)] {
+    tab.resize(width, height)
+    expect tab.texts(css(".packet strong"))
+      == ["Pumpkins", "Cabbages", "Potatoes", "Beans", "Clover"]
+    check_side_by_side(tab, width)
   }
 }
