@@ -1,5 +1,5 @@
 #!/usr/bin/env python3
-"""Holds each packet in the built page, and checks that all of its print can be read.
+"""Holds each packet in the built page, and checks that all five are in view and its print can be read.
 
 This is a script because a page test can't set the size of the browser's text.
 """
@@ -7,6 +7,7 @@ import functools
 import http.server
 import json
 import os
+import random
 import shutil
 import subprocess
 import sys
@@ -135,6 +136,18 @@ def spring(year, more_moves=()):
 
 def cases():
     yield "year 4", spring(4), [(1366, 768, 24), (390, 800, 24)]
+
+    # Between them, these springs have every crop, with and without its tags. Each gets the narrowest
+    # screen, both sides of a change in the layout, and others at random.
+    rng = random.Random(1)
+    edges = [(560, 16), (900, 16), (1023, 16), (1100, 24), (1143, 20), (1263, 24)]
+    for year in range(1, 13):
+        planted = ["take_order"] + [{"place": [(year + field) % 5, field]} for field in range(4)]
+        edge, text_size = edges[year % len(edges)]
+        screens = [(360, 640, size) for size in (16, 17, 24)] + [(edge, 768, text_size), (edge + 1, 768, text_size)]
+        for _ in range(6):
+            screens.append((rng.randint(360, 1500), rng.choice([390, 768, 1180]), rng.randint(12, 24)))
+        yield f"year {year}, planted", spring(year, planted), screens
 
 
 class Files(http.server.SimpleHTTPRequestHandler):
