@@ -3,7 +3,7 @@
 A deck-building farm in a web page. Each field is its own deck of nutrients, weeds and pests, and every crop changes the cards that the next crop will draw. Grow as many bushels as you can in twelve years.
 
     stet run     # serves it at http://127.0.0.1:8080, with Node 22.15 or later
-    stet test    # some tests need Chromium
+    stet test    # some tests need Chromium, and --scripts needs Python too
     stet prove
 
 It's written in Stet, whose pages are experimental. It has only been tried in Chromium.
@@ -43,6 +43,7 @@ The brief and the tickets left these open, so they were decided here:
 - Clover is offered every year, and one offered crop has a good year, worth a bushel more per nutrient.
 - A planted field shows the deck that its crop will leave. While a packet is held, every field shows its deck as it stands.
 - On a phone, spring fits a screen of 390 by 800. A deck shows just its counts, a packet shows its rates and changes while it's held, and a tap on an order shows its pay, penalty and packets. The orders stay at the top as the page scrolls.
+- From 360 pixels wide up, all five packets are side by side. Below 1024 they're shortened as on a phone, and with 24-pixel text that's below 1264. With text up to that size, all of a packet's print can be read while it's held, though the page may scroll down for it. A shortened packet's name and tags grow only as far as they fit.
 - Spring fits 1366 by 768 too. The orders take their room from the pictures, and a deck of over 30 cards is drawn smaller.
 - In the ranking, a score below zero has no bar.
 - A link or New farm asks before it erases a game, from its first packet to its results. The two buttons on the results start a farm without asking.
@@ -127,7 +128,8 @@ If one of these fails, players' games have changed, so don't replace its fingerp
 - The figures in `Crop.printed`, each crop's rates, the offers, the totals, the charts and the ledger.
 - The forecast of a crop's average yield, which is compared with trying every draw on small decks.
 - What the page says of each order, and whose orders it lists.
-- Links, keys, double clicks, dragging, the layout on a phone and a laptop, and that Tab reaches each tooltip.
+- Links, keys, double clicks, dragging, the layout on a phone, a tablet and a laptop, and that Tab reaches each tooltip.
+- That every word on a held packet can be read, at many widths and sizes of text. test/packets.py checks that in the built page.
 
 ## The code
 

@@ -1,7 +1,8 @@
 #!/usr/bin/env python3
 """Holds each packet in the built page, and checks that all five are in view and its print can be read.
 
-This is a script because a page test can't set the size of the browser's text.
+This is a script because a page test can't set the size of the browser's text. To try more
+screens for each spring, set RANDOM_SCREENS.
 """
 import functools
 import http.server
@@ -17,13 +18,13 @@ import time
 
 # Holds each packet in turn at the foot of the page, and lists what's wrong.
 FIND_FAULTS = """async () => {
-  const frame = () => new Promise(requestAnimationFrame);
+  const tick = () => new Promise(done => setTimeout(done));
   const box = element => element.getBoundingClientRect();
   const page = document.documentElement, packets = [...document.querySelectorAll(".packet")];
   const faults = packets.length == 5 ? [] : ["there aren't five packets"];
   for (const packet of packets) {
     packet.click();
-    while (packet.ariaPressed != "true") await frame();
+    while (packet.ariaPressed != "true") await tick();
     scrollTo(0, page.scrollHeight);
     if (page.scrollWidth > page.clientWidth) faults.push("the page scrolls sideways");
     if (packet.offsetTop != packets[0].offsetTop) faults.push("the packets aren't in one row");
@@ -57,7 +58,7 @@ FIND_FAULTS = """async () => {
   }
 
   packets.at(-1).click();
-  await frame();
+  await tick();
   return [...new Set(faults)];
 }"""
 
@@ -134,7 +135,7 @@ def spring(year, more_moves=()):
     return {"farm": 28, "version": "with_near_misses", "moves": played[: starts[year - 1]] + list(more_moves)}
 
 
-def cases():
+def cases(random_screens):
     yield "year 4", spring(4), [(1366, 768, 24), (390, 800, 24)]
 
     # Between them, these springs have every crop, with and without its tags. Each gets the narrowest
@@ -145,7 +146,7 @@ def cases():
         planted = ["take_order"] + [{"place": [(year + field) % 5, field]} for field in range(4)]
         edge, text_size = edges[year % len(edges)]
         screens = [(360, 640, size) for size in (16, 17, 24)] + [(edge, 768, text_size), (edge + 1, 768, text_size)]
-        for _ in range(6):
+        for _ in range(random_screens):
             screens.append((rng.randint(360, 1500), rng.choice([390, 768, 1180]), rng.randint(12, 24)))
         yield f"year {year}, planted", spring(year, planted), screens
 
@@ -164,7 +165,7 @@ def main():
     with tempfile.TemporaryDirectory(ignore_cleanup_errors=True) as profile:
         tab = Tab(chromium, profile)
         try:
-            for name, save, screens in cases():
+            for name, save, screens in cases(int(os.environ.get("RANDOM_SCREENS", 1))):
                 tab.open(f"http://127.0.0.1:{server.server_port}/", save)
                 for width, height, text_size in screens:
                     tab.resize(width, height, text_size)

@@ -52,7 +52,9 @@ main {
 
 @media (max-width: 560px) {
   main:has(:global(.orders)) { gap: 8px; padding-top: 6px }
+}
 
-  /* At the foot of a phone's screen, a toast would cover the packets. */
+/* At the foot of a narrow screen, a toast would cover the packets. */
+@media (max-width: 900px) {
   [data-phase=planning] .notes { --toasts-inset: 8px 10px auto auto }
 }

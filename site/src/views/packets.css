@@ -1,9 +1,9 @@
 .tray {
   display: grid;
-  grid-template-columns: repeat(5, minmax(184px, 216px));
-  justify-content: safe center;
+  grid-template-columns: repeat(5, minmax(0, max(216px, 13.5rem)));
+  justify-content: center;
   gap: 14px;
-  padding-top: 6px;
+  padding-top: max(6px, 1rem - 10px);
 }
 
 .packet {
@@ -20,6 +20,7 @@
   font-size: 0.82rem;
   line-height: 1.35;
   text-align: start;
+  white-space: normal;
   user-select: none;
   box-shadow: 0 1px 2px #2e211540, 0 4px 10px #2e211520;
   transition: translate 0.15s, box-shadow 0.15s;
@@ -36,13 +37,13 @@
 
 .tag, .wanted {
   position: absolute;
-  top: -9px;
+  bottom: calc(100% - 11px);
   right: 8px;
   padding: 2px 9px;
   border-radius: 10px;
   background: var(--earth);
   color: var(--cream);
-  font-size: 0.75rem;
+  font-size: min(0.75rem, 16px);
   font-weight: 600;
 }
 
@@ -85,7 +86,6 @@ small { color: #6f5d46; font-size: 0.75rem }
   margin: 0 12px;
   padding: 5px 0;
   border-top: 1px dashed #d5c5a3;
-  white-space: nowrap;
 }
 
 .printed small { flex: none; width: 2.5rem; padding-top: 1px }
@@ -97,11 +97,11 @@ small { color: #6f5d46; font-size: 0.75rem }
   :global(main:has(.orders)) .flap .portrait { width: 42px; height: 42px }
 }
 
-/* Where the packets don't all fit, they scroll sideways, and stay in reach below the fields. */
 @media (max-width: 1100px) {
-  .tray { gap: 8px; padding: 14px 4px 8px; overflow-x: auto }
+  .tray { gap: 8px; padding: 14px 4px 8px }
 }
 
+/* With the fields in two rows, the packets stay in reach below them. */
 @media (max-width: 900px) and (min-height: 600px) {
   .tray {
     position: sticky;
@@ -111,21 +111,18 @@ small { color: #6f5d46; font-size: 0.75rem }
     padding-inline: 10px;
     background: var(--background);
   }
-
-  .flap { padding-block: 3px }
-  .portrait { width: 38px; height: 38px }
 }
 
-/* A phone shows the five flaps, and unfolds the held packet's small print above them. */
-@media (max-width: 560px) {
+/* Where five whole packets don't fit, there are just their flaps, and the held packet's small print
+   unfolds above them. That's below 1024 pixels, or more if the browser's text is large. */
+@media (max-width: calc(543px + 30em)) {
   .tray {
     --between: 5px;
     --print-room: 4.4rem;
     grid-template-columns: repeat(5, minmax(0, 1fr));
     gap: var(--between);
     margin-top: var(--print-room);
-    padding-block: 8px 13px;
-    overflow: visible;
+    padding-block: 8px 0.8125rem;
   }
 
   /* The print takes the room that was kept for it, so nothing moves. */
@@ -137,18 +134,10 @@ small { color: #6f5d46; font-size: 0.75rem }
   .portrait { width: 34px; height: 34px }
   .title { text-align: center }
   .title strong { font-size: min(0.82rem, 3.4vw) }
-  .title small { font-size: 0.62rem }
-
-  .tag {
-    inset: -6px 2px auto;
-    padding: 2px;
-    font-size: 0.65rem;
-    line-height: 1;
-    text-align: center;
-    white-space: normal;
-  }
-
-  .wanted { inset: auto 8px -11px; padding: 1px; font-size: 0.65rem; line-height: 1; text-align: center }
+  .title small { font-size: min(0.62rem, 3.4vw) }
+  .tag, .wanted { font-size: min(0.65rem, 3.4vw, 16px); line-height: 1; text-align: center }
+  .tag { inset: -6px 2px auto; padding: 2px }
+  .wanted { inset: calc(100% - 1px) 8px auto; padding: 1px }
 
   .small-print {
     position: absolute;
@@ -178,4 +167,11 @@ small { color: #6f5d46; font-size: 0.75rem }
   .worth { gap: 3px; font-size: 0.92rem }
   .printed:last-child { grid-area: 1 / 2 / 3 }
   .printed small { width: 2.1rem; font-size: 0.7rem }
+}
+
+/* Large text leaves a phone room for only one column of small print. */
+@media (max-width: 21em) {
+  .tray { --print-room: calc(3.75rem + 54px) }
+  .small-print { grid-template-columns: auto }
+  .printed:last-child { grid-area: auto }
 }
