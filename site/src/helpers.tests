@@ -1,5 +1,5 @@
 import json
-import test_tabs { BrowserTab, css, open_tab, wait }
+import test_tabs { BoundingBox, BrowserTab, css, open_blank_tab, open_tab, wait }
 import ./rules/game { Game, Move }
 import ./rules/neighbors { Neighbor }
 
@@ -15,6 +15,20 @@ pub fn open_farm(farm: Int = 10, moves: List<Move> = []) -> BrowserTab {
     json.fill(`{"farm": ?, "version": "with_near_misses", "moves": ?}`, farm, moves),
   )
   tab
+}
+
+pub fn open_phone(farm: Int = 10, moves: List<Move> = []) -> BrowserTab {
+  open_farm(farm, moves).close()
+  tab = open_blank_tab()
+  tab.add_touch_screen()
+  tab.resize(390, 800)
+  tab.visit("/")
+  tab
+}
+
+pub fn is_inside(box: BoundingBox, frame: BoundingBox) -> Bool {
+  frame.x <= box.x <= frame.x + frame.width - box.width
+    and frame.y <= box.y <= frame.y + frame.height - box.height
 }
 
 pub fn plant(tab: BrowserTab, packet: Int, field: Int) {

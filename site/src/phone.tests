@@ -1,25 +1,11 @@
 // Spring on a phone's screen of 390 by 800, on a laptop's of 1366 by 768, and on those between.
-import test_tabs { BoundingBox, BrowserTab, css, open_blank_tab }
-import ./helpers { open_at_last_beans, open_farm, plain_moves }
+import test_tabs { BoundingBox, BrowserTab, css }
+import ./helpers { is_inside, open_at_last_beans, open_farm, open_phone, plain_moves }
 import ./rules/game { Move }
 
 with test_tabs
 
 const screen = BoundingBox { x: 0.0, y: 0.0, width: 390.0, height: 800.0 }
-
-fn open_phone(farm: Int = 10, moves: List<Move> = []) -> BrowserTab {
-  open_farm(farm, moves).close()
-  tab = open_blank_tab()
-  tab.add_touch_screen()
-  tab.resize(390, 800)
-  tab.visit("/")
-  tab
-}
-
-fn is_inside(box: BoundingBox, frame: BoundingBox) -> Bool {
-  frame.x <= box.x <= frame.x + frame.width - box.width
-    and frame.y <= box.y <= frame.y + frame.height - box.height
-}
 
 // There are this many matches, each is wholly in the frame, and none covers another.
 fn check_in_view(tab: BrowserTab, selector: Str, count: Int, frame: BoundingBox = screen) {

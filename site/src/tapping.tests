@@ -1,0 +1,47 @@
+// A finger can't rest on anything, so a tap shows its tooltip.
+import test_tabs { BoundingBox, BrowserTab, css, wait }
+import ./helpers { is_inside, open_phone, plain_moves }
+
+with test_tabs
+
+const screen = BoundingBox { x: 0.0, y: 0.0, width: 390.0, height: 800.0 }
+
+// The tooltips that show, which have to be wholly on the screen.
+fn tips(tab: BrowserTab) -> List<Text> {
+  wait(400ms)
+  shown = tab.texts(css("[role=tooltip]"))
+  if not shown.is_empty() {
+    expect is_inside(tab.bounding_box(css("[role=tooltip]")), screen)
+  }
+
+  shown
+}
+
+fn open_fourth_spring() -> BrowserTab { open_phone(28, plain_moves(28, years: 3, taken: [1])) }
+
+test "a tap on next year's seed names it, until something else is tapped" {
+  set_time_limit(2m)
+  tab = open_fourth_spring()
+  for _ in 0..2 {
+    tab.tap(css(".coming svg:nth-of-type(3)"))
+    expect tips(tab) == ["Cabbages, in a good year"]
+  }
+
+  wait(10s)
+  expect tips(tab) == ["Cabbages, in a good year"]
+  tab.tap(css("#packet-0"))
+  expect tips(tab) == [] and tab.is_visible("Now choose a field for the wheat.")
+}
+
+test "a tap on a chart's year tells its story until a scroll, in the Almanac and the results" {
+  set_time_limit(2m)
+  is_over = each(false, true)
+  tab = if is_over { open_phone(28, plain_moves(28, taken: [1])) } else { open_fourth_spring() }
+  if not is_over { tab.tap("Almanac") }
+  tab.tap(css("#chart-0 .year:nth-of-type(1)"))
+  expect tips(tab) == ["Year 1, pumpkins: 15 bushels. It left 6 nutrients, 2 weeds, 2 snails."]
+  tab.tap(css("#chart-0 .year:nth-of-type(2)"))
+  expect tips(tab) == ["Year 2, wheat: 0 bushels. It left 4 nutrients, 3 weeds, 2 mice, 1 snail."]
+  tab.scroll_by(css("#chart-0"), 0.0, 40.0)
+  expect tips(tab) == []
+}
