@@ -45,3 +45,26 @@ test "a tap on a chart's year tells its story until a scroll, in the Almanac and
   tab.scroll_by(css("#chart-0"), 0.0, 40.0)
   expect tips(tab) == []
 }
+
+// The selectors of a screen's tooltips. It fails if there's one that they leave out.
+fn tipped(tab: BrowserTab, within: Str) -> List<Text> {
+  var found = List<Text>()
+  for group in [".coming", "#chart-0", "#chart-1", "#chart-2", "#chart-3"] {
+    all = "{within} {group} [data-tip]"
+    for at in 0..tab.count(css(all)) { found.push("{all}:nth-of-type({at + 1})") }
+  }
+
+  expect found.size == tab.count(css("{within} [data-tip]")) and not found.is_empty()
+  found
+}
+
+test "on each screen, a tap on anything with a tooltip shows its words, and only those" {
+  set_time_limit(5m)
+  (years, within) = each((3, "main"), (3, "dialog"), (12, "main"))
+  tab = open_phone(28, plain_moves(28, years))
+  if within == "dialog" { tab.tap("Almanac") }
+  for selector in tipped(tab, within) {
+    tab.tap(css(selector))
+    expect tips(tab) == [tab.attribute(css(selector), "data-tip") else ""]
+  }
+}
