@@ -45,6 +45,7 @@ The brief and the tickets left these open, so they were decided here:
 - On a phone, spring fits a screen of 390 by 800. A deck shows just its counts, a packet shows its rates and changes while it's held, and a tap on an order shows its pay, penalty and packets. The orders stay at the top as the page scrolls.
 - From 360 pixels wide up, all five packets are side by side. Below 1024 they're shortened as on a phone, and with 24-pixel text that's below 1264. With text up to that size, all of a packet's print can be read while it's held, though the page may scroll down for it. A shortened packet's name and tags grow only as far as they fit.
 - Spring fits 1366 by 768 too. The orders take their room from the pictures, and a deck of over 30 cards is drawn smaller.
+- A tap by a finger or a pen on a chart's year, or on next year's seed, shows its tooltip until the next tap, key or scroll.
 - In the ranking, a score below zero has no bar.
 - A link or New farm asks before it erases a game, from its first packet to its results. The two buttons on the results start a farm without asking.
 - A first visit's farm is saved at the first move, so until then a reload deals another. If a save can't be read, the page says so and deals a new farm.
@@ -128,7 +129,7 @@ If one of these fails, players' games have changed, so don't replace its fingerp
 - The figures in `Crop.printed`, each crop's rates, the offers, the totals, the charts and the ledger.
 - The forecast of a crop's average yield, which is compared with trying every draw on small decks.
 - What the page says of each order, and whose orders it lists.
-- Links, keys, double clicks, dragging, the layout on a phone, a tablet and a laptop, and that Tab reaches each tooltip.
+- Links, keys, double clicks, dragging, the layout on a phone, a tablet and a laptop, and that Tab and a tap reach each tooltip.
 - That every word on a held packet can be read, at many widths and sizes of text. test/packets.py checks that in the built page.
 
 ## The code
@@ -139,4 +140,4 @@ If one of these fails, players' games have changed, so don't replace its fingerp
 | session.stet | The state, and how it's saved |
 | views/, art/ | The page, and its SVG drawings |
 
-The page uses Stet's look, icons, dialog, tabs, the menus' popover, toasts, tooltips, shortcuts, data_table and sortable/dragging. It leaves out sortable's lists and boards, since a packet goes into a slot that holds one and isn't put in order. It leaves out the shortcuts' help sheet too, which would list each field's keys on separate rows, and only for the current season.
+The page uses Stet's look, icons, dialog, tabs, the menus' popover, toasts, tooltips, shortcuts, data_table and sortable/dragging. Those tooltips don't open for a finger, so views/tips.stet shows a tapped one in Stet's floating panel. It leaves out sortable's lists and boards, since a packet goes into a slot that holds one and isn't put in order. It leaves out the shortcuts' help sheet too, which would list each field's keys on separate rows, and only for the current season.

@@ -10,6 +10,7 @@ import ./views/masthead { Masthead }
 import ./views/packets { SeedTray }
 import ./views/prompt { Prompt }
 import ./views/results { Results }
+import ./views/tips { TappedTip }
 
 // Every save goes through the function that first checks that this tab is up to date.
 claim never uses Storage.set except [session.save_over]
@@ -24,7 +25,7 @@ claim never uses session.save_over except [
 task follow_link { sharing.follow_link() }
 
 view Page() {
-  <main data-phase={session.game.phase} on.keydown={keys.press(event)}>
+  <main data-phase={session.game.phase} on.keydown={keys.press(event)} on.pointerdown={tips.note_press(event)}>
     <Masthead/>
     if session.game.phase == :over {
       <Results game={session.game}/>
@@ -38,5 +39,6 @@ view Page() {
     <dialog.ConfirmDialog/>
     <toasts.ToastList class="notes"/>
     <tooltips.Tooltips/>
+    <TappedTip/>
   </main>
 }

@@ -1,6 +1,6 @@
 // A finger can't rest on anything, so a tap shows its tooltip.
 import test_tabs { BoundingBox, BrowserTab, css, wait }
-import ./helpers { is_inside, open_phone, plain_moves }
+import ./helpers { is_inside, open_phone, plain_moves, plan_in_order }
 
 with test_tabs
 
@@ -44,6 +44,19 @@ test "a tap on a chart's year tells its story until a scroll, in the Almanac and
   expect tips(tab) == ["Year 2, wheat: 0 bushels. It left 4 nutrients, 3 weeds, 2 mice, 1 snail."]
   tab.scroll_by(css("#chart-0"), 0.0, 40.0)
   expect tips(tab) == []
+}
+
+test "a tap on a tooltip presses nothing that's behind it" {
+  set_time_limit(2m)
+  tab = open_phone(28, plain_moves(28, years: 3) + plan_in_order)
+  tab.tap(css("#coming-4"))
+  expect tips(tab) == ["Clover"]
+  (tip, button) = (tab.bounding_box(css("#tapped-tip")), tab.bounding_box("Sow the fields"))
+  (x, y) = (tip.width - 10.0, tip.height - 3.0)
+  expect is_inside(BoundingBox { x: tip.x + x, y: tip.y + y, width: 1.0, height: 1.0 }, button)
+  tab.finger_down(css("#tapped-tip"), x, y)
+  tab.finger_up()
+  expect tips(tab) == [] and tab.is_visible("Spring, year 4")
 }
 
 // The selectors of a screen's tooltips. It fails if there's one that they leave out.

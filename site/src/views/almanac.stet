@@ -61,7 +61,7 @@ view Charts(fields: List<Field>) {
         <figcaption>
           <strong>{name}</strong> " " <span>{words.bushels(field.bushels())}</span>
         </figcaption>
-        <FieldChart name={name} field={field} scale={@scale}/>
+        <FieldChart index={index} field={field} scale={@scale}/>
       </figure>
     }
   </div>

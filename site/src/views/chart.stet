@@ -1,10 +1,11 @@
 // One field's story: a bar for each year's yield, above the layers of the deck that the year left.
 import ../art/cards { tone_of }
 import ../art/plants { PlantArt }
-import ../rules/calendar { year_count }
+import ../rules/calendar { FieldIndex, year_count }
 import ../rules/field { Field, Season }
 import ../rules/soil { Soil, card_kinds }
 import ../words
+import ./tips
 
 const yield_floor = 92.0
 const yield_height = 72.0
@@ -31,10 +32,10 @@ fn Scale.soil_y(self, cards: Int) -> F64 { soil_floor - soil_height * F64(cards)
 // Year 0 is the start.
 fn year_x(year: Int) -> Int { 46 + year * 33 }
 
-pub view FieldChart(name: Str, field: Field, scale: Scale) {
+pub view FieldChart(index: FieldIndex, field: Field, scale: Scale) {
   live soils = field.soils()
 
-  <svg viewBox="0 0 460 252" role="group" aria-label="Yields and soil of {name}">
+  <svg viewBox="0 0 460 252" role="group" aria-label="Yields and soil of {words.field_names[index]}">
     <AxisTitle title="Bushels" y={yield_floor - yield_height / 2.0}/>
     <AxisTitle title="Cards in the soil" y={soil_floor - soil_height / 2.0}/>
     for half in 0..=2 {
@@ -59,8 +60,8 @@ pub view FieldChart(name: Str, field: Field, scale: Scale) {
         if year == 0 { "Start" } else { {year} }
       </text>
     }
-    for index, season in field.seasons key index {
-      <Yield year={index + 1} season={season} scale={scale}/>
+    for at, season in field.seasons key at {
+      <Yield id="yield-{index}-{at}" year={at + 1} season={season} scale={scale}/>
     }
   </svg>
 }
@@ -74,19 +75,21 @@ view GridLine(value: Int, y: F64) {
   <text class="tick" x={year_x(0) - 7} y={y + 4.0}>{value}</text>
 }
 
-view Yield(year: Int, season: Season, scale: Scale) {
+view Yield(id: HtmlName, year: Int, season: Season, scale: Scale) {
   live top = scale.yield_y(season.grown.bushels())
   live description = describe(year, season)
 
   <g
+    id={id}
     class="year"
     transform="translate({year_x(year)} 0)"
     role="img"
     tabindex="0"
     aria-label={@description}
     data-tip={@description}
+    on.mouseup={tips.show_if_tapped(id)}
   >
-    <rect class="band" x="-16" y="4" width="32" height={soil_floor - 4.0} rx="4"/>
+    <rect class="band" x="-16" y="4" width="32" height={soil_floor + 15.0} rx="4"/>
     <rect
       class="bar"
       data-tone={season.crop()}

@@ -4,6 +4,7 @@ import ../rules/calendar { Offer, year_count }
 import ../session
 import ../words
 import ./orders { OrderBoard }
+import ./tips
 
 data Step { season: Text, advice: Text, button: Text }
 
@@ -49,12 +50,14 @@ view ComingSeed(offer: Offer) {
     for index, packet in offer.packets key index {
       name = words.crop_name(packet.crop) + if packet.is_favored { ", in a good year" } else { "" }
       <svg
+        id="coming-{index}"
         viewBox="-7 -6 54 54"
         role="img"
         tabindex="0"
         aria-label={name}
         data-tip={name}
         data-tone={packet.crop}
+        on.mouseup={tips.show_if_tapped("coming-{index}")}
       >
         <PlantArt crop={packet.crop}/>
         if packet.is_favored { <circle class="sun" cx="40" cy="0" r="7"/> }
