@@ -1,5 +1,5 @@
-import test_tabs { css }
-import ../helpers { open_farm }
+import test_tabs { BrowserTab, css, wait }
+import ../helpers { open_farm, plain_moves }
 
 with test_tabs
 
@@ -46,4 +46,48 @@ test "a packet can be dragged to a field, and a drag that misses or is canceled 
   expect tab.texts(css(".slot strong")) == ["Bare soil", "Clover", "Bare soil", "Bare soil"]
   tab.click(css("#packet-0"))
   expect tab.is_visible("Now choose a field for the wheat.")
+}
+
+// Farm 28's fourth spring, scrolled to its foot, where the orders stay at the top.
+fn open_scrolled(width: Int, height: Int) -> BrowserTab {
+  tab = open_farm(28, plain_moves(28, years: 3, taken: [1]))
+  tab.resize(width, height)
+  tab.scroll_by(css(".prompt"), 0.0, 2000.0)
+  wait(1s)
+  tab
+}
+
+type Hand = mouse | finger
+
+// Drags the second packet, which is wheat, to a point of the window.
+fn Hand.drop_wheat(self, tab: BrowserTab, x: F64, y: F64) {
+  packet = css("#packet-1")
+  from = tab.bounding_box(packet)
+  if self == :mouse {
+    tab.point_at(packet, 20.0, 20.0)
+    tab.pointer_down()
+    tab.point_at(packet, x - from.x, y - from.y)
+  } else {
+    tab.finger_down(packet, 20.0, 20.0)
+    wait(1s)
+    tab.finger_move(packet, x - from.x, y - from.y)
+  }
+
+  expect tab.count(css(".carried")) == 1
+  if self == :mouse { tab.pointer_up() } else { tab.finger_up() }
+  expect tab.count(css(".carried, [aria-pressed=true]")) == 0
+}
+
+test "a packet that's dropped on an order isn't planted in the field behind it" {
+  set_time_limit(2m)
+  hand = each(Hand.mouse, Hand.finger)
+  tab = open_scrolled(768, 1024)
+  (button, oak) = (tab.bounding_box("Take the order"), tab.bounding_box(css("#field-1")))
+  (x, y) = (button.x + button.width / 2.0, button.y + button.height / 2.0)
+  expect oak.x < x < oak.x + oak.width and oak.y < y < oak.y + oak.height
+  hand.drop_wheat(tab, x, y)
+  expect tab.texts(css(".slot strong")) == List.filled(4, "Bare soil")
+  expect tab.is_visible("Take the order")
+  hand.drop_wheat(tab, x, oak.y + oak.height - 30.0)
+  expect tab.texts(css(".slot strong")) == ["Bare soil", "Wheat", "Bare soil", "Bare soil"]
 }
