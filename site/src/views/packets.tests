@@ -1,4 +1,4 @@
-import test_tabs { BrowserTab, css, wait }
+import test_tabs { BoundingBox, BrowserTab, css, wait }
 import ../helpers { open_farm, plain_moves }
 
 with test_tabs
@@ -90,4 +90,40 @@ test "a packet that's dropped on an order isn't planted in the field behind it" 
   expect tab.is_visible("Take the order")
   hand.drop_wheat(tab, x, oak.y + oak.height - 30.0)
   expect tab.texts(css(".slot strong")) == ["Bare soil", "Wheat", "Bare soil", "Bare soil"]
+}
+
+// The middle of the part that two boxes share.
+fn shared_point(a: BoundingBox, b: BoundingBox) -> (F64, F64) {
+  x = (max(a.x, b.x) + min(a.x + a.width, b.x + b.width)) / 2.0
+  y = (max(a.y, b.y) + min(a.y + a.height, b.y + b.height)) / 2.0
+  (x, y)
+}
+
+test "a drop on anything that covers any field changes nothing" {
+  set_time_limit(3m)
+  (width, height, scrolls, cover) = each(
+    (768, 1024, true, ".prompt > [role=status]"),
+    (768, 1024, true, ".prompt > button"),
+    (360, 640, true, ".order.due"),
+    (360, 640, false, "#packet-1 .small-print"),
+    (768, 700, false, "#packet-3"),
+    (844, 390, true, ".toast"),
+  )
+  tab = open_scrolled(width, height)
+  if not scrolls { tab.scroll_by(css(".prompt"), 0.0, -2000.0) }
+  saved = tab.stored(:local, "farm")
+  if cover == ".toast" { tab.press("1") }
+
+  // Some things only cover a field while a packet is held.
+  tab.press("w")
+  wait(1s)
+  box = tab.bounding_box(css(cover))
+  covered = tab.bounding_boxes(css(".field")).filter(field => field.overlaps(box))
+  tab.press("escape")
+  expect not covered.is_empty()
+  for field in covered {
+    (x, y) = shared_point(field, box)
+    Hand.mouse.drop_wheat(tab, x, y)
+    expect tab.stored(:local, "farm") == saved
+  }
 }
