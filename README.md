@@ -36,6 +36,7 @@ The brief and the tickets left these open, so they were decided here:
 - When a crop is bitten, whoever drew the card, that field's Draw looks unavailable for 0.7 seconds, and drops any click or key. That holds in other tabs and after a reload too, by the device's clock. The bite that ruins a crop holds its field as well, should the next be sown that soon. Quick draws that don't bite all count.
 - A "safe" draw can't ruin the crop, but it can turn up a weed and lower the harvest. A field that has been bitten, or has no nutrients left, gives that as its reason for stopping, even if an order is at stake too.
 - A double click or tap on "Sow the fields", on a field's slot or on an order's button counts once. Each press of a key counts.
+- A dragged packet is planted only where a field is in view. Dropped on anything else, even something that covers a field, it's put down and nothing changes.
 - A crop is wanted, and its packets are marked, while an order for it is taken and open. An order that's only posted marks none.
 - A ruined crop, or one that's harvested with no draws, changes the soil like any other.
 - A removal takes as many cards as there are, and a harvest is never below zero. While weeds have cost more than nutrients have earned, the field says how many bushels there are to make up.

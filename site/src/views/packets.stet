@@ -1,5 +1,5 @@
 // The year's seed packets, each printed with all that its crop does.
-import page
+import browser
 import extra/sortable/dragging
 import ../art/plants { PlantArt }
 import ../rules/calendar { FieldIndex, PacketIndex, field_count }
@@ -10,11 +10,25 @@ import ../words
 import ./cards { CardFace }
 
 pub view SeedTray() {
-  live drag = dragging.drag<PacketIndex>(
-    on.lift: session.hold(value),
-    on.drop: drop(),
-    on.cancel: session.hold(none),
-  )
+  var was_dragged = false
+  live drag =
+    dragging.drag<PacketIndex>(on.lift: lift(value), on.drop: drop(), on.cancel: session.hold(none))
+
+  fn press(packet: PacketIndex, event: PointerEvent) {
+    @was_dragged = false
+    @drag.begin(packet, event.handle)
+  }
+
+  fn lift(packet: PacketIndex) {
+    @was_dragged = true
+    session.hold(packet)
+  }
+
+  // A drag that ends on its own packet clicks it too, which mustn't pick it up again.
+  fn click(packet: PacketIndex, event: PointerEvent) {
+    is_key = event.click_count == 0
+    if is_key or not @was_dragged { session.toggle_held(packet) }
+  }
 
   fn drop() {
     if session.held is some(packet) and field_under(@drag.pointer) is some(field) {
@@ -30,7 +44,12 @@ pub view SeedTray() {
     on.touchmove={if @drag.is_lifted { event.prevent_default() }}
   >
     for index, packet in session.game.offer().packets key index {
-      <SeedPacket index={index} packet={packet} on.pointerdown={@drag.begin(index, event.handle)}/>
+      <SeedPacket
+        index={index}
+        packet={packet}
+        on.pointerdown={press(index, event)}
+        on.click={click(index, event)}
+      />
     }
   </section>
   if @drag.is_lifted and session.held_packet is some(packet) {
@@ -47,19 +66,14 @@ pub view SeedTray() {
   }
 }
 
+// The field that shows at this point. One that's covered there, by anything at all, doesn't count.
 fn field_under(point: dragging.Point) -> FieldIndex? {
-  // On a short screen, the tray covers part of the fields.
-  if is_under(point, ".tray") { return none }
+  topmost = try document.element_from_point(point.x, point.y)
   for index in 0..field_count {
-    if is_under(point, "#field-{index}") { return index }
+    if topmost.closest("#field-{index}") is not none { return index }
   }
 
   none
-}
-
-fn is_under(point: dragging.Point, selector: Str) -> Bool {
-  box = page.rect(selector) else return false
-  box.x <= point.x <= box.x + box.width and box.y <= point.y <= box.y + box.height
 }
 
 view SeedPacket(index: PacketIndex, packet: Packet, ...button) {
@@ -71,7 +85,6 @@ view SeedPacket(index: PacketIndex, packet: Packet, ...button) {
     class.placed={@field is not none}
     data-tone={packet.crop}
     aria-pressed={session.held == index}
-    on.click={session.toggle_held(index)}
     ...
   >
     <span class="flap">

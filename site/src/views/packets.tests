@@ -44,6 +44,8 @@ test "a packet can be dragged to a field, and a drag that misses or is canceled 
   tab.press("escape")
   tab.pointer_up()
   expect tab.texts(css(".slot strong")) == ["Bare soil", "Clover", "Bare soil", "Bare soil"]
+  tab.press_in(css("#packet-1"), "enter")
+  expect tab.is_visible("Now choose a field for the pumpkins.")
   tab.click(css("#packet-0"))
   expect tab.is_visible("Now choose a field for the wheat.")
 }
