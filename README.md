@@ -50,9 +50,17 @@ The brief and the tickets left these open, so they were decided here:
 - In the ranking, a score below zero has no bar.
 - A link or New farm asks before it erases a game, from its first packet to its results. The two buttons on the results start a farm without asking.
 - A first visit's farm is saved at the first move, so until then a reload deals another. If a save can't be read, the page says so and deals a new farm.
-- Saves stay in the browser's local storage. A browser that's killed can lose its last moves, up to a minute of them, and so can one of two tabs that move at the same instant.
+- Saves stay in the browser's local storage. One of two tabs that move at the same instant can lose its move.
 - A save must outlast a change of the rules. It's replayed from the farm's number and its moves, by the version of the rules that it was started with. A save that has no version is from before orders, so it has none to its end, even if it had no moves, and its neighbors score what they did. Every game that's started now has orders, and near misses that cost less. A link to the farm that's being played starts no game, and carries on with that one.
 - A game that was saved when every failed order cost 40 keeps that flat penalty to its end, since that's what its terms said. That goes for its later orders and its neighbors too, so its score and ranking don't change. Its terms and Rules still give the 40.
+
+### Limits
+
+- A browser that's killed can lose its last moves, up to a minute of them, without saying so.
+- An older version of the page needn't read a newer one's save, or bring it back.
+- A challenge always gives the friend today's rules, whichever the sender played by.
+- Spring may scroll down on a tablet, or on a phone that's on its side.
+- The letter keys need a keyboard with Latin letters.
 
 ## The rules that it keeps
 
