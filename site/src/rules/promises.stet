@@ -48,7 +48,6 @@ pub fn safe_draws_lose_no_order(earlier: Game, index: FieldIndex, order: Order) 
       later != :draw(index) or identical(game.fields[index], earlier.fields[index])
     }
 
-    prove move is :draw(_)
     spec before = game
     game.play(move)
     if move == :draw(index) {
@@ -69,15 +68,12 @@ proof fn a_safe_draw_keeps_enough(earlier: Game, later: Game, index: FieldIndex,
   claim would_fill(later, index, order)
 
   was = earlier.fields[index].planting else return
-  prove later.fields[index].planting is not none
   now = later.fields[index].planting else return
   card = now.drawn.last() else return
   prove now.drawn == was.drawn + [card] and now.packet == was.packet and was.pile.has(card)
   prove now.tally() == was.tally() + was.packet.worth(card)
   prove order.needed() > 0
-  prove was.tally() >= order.needed()
   prove card != :weed or was.tally() - was.packet.crop.per_weed >= order.needed()
-  prove now.tally() >= order.needed()
 }
 
 // A crop that the player hasn't harvested is lost only to a draw from its own field, at a risk
