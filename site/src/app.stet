@@ -25,7 +25,11 @@ claim never uses session.save_over except [
 task follow_link { sharing.follow_link() }
 
 view Page() {
-  <main data-phase={session.game.phase} on.keydown={keys.press(event)} on.pointerdown={tips.note_press(event)}>
+  <main
+    data-phase={session.game.phase}
+    on.keydown={keys.press(event)}
+    on.pointerdown={tips.note_press(event)}
+  >
     <Masthead/>
     if session.game.phase == :over {
       <Results game={session.game}/>

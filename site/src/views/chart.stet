@@ -35,7 +35,11 @@ fn year_x(year: Int) -> Int { 46 + year * 33 }
 pub view FieldChart(index: FieldIndex, field: Field, scale: Scale) {
   live soils = field.soils()
 
-  <svg viewBox="0 0 460 252" role="group" aria-label="Yields and soil of {words.field_names[index]}">
+  <svg
+    viewBox="0 0 460 252"
+    role="group"
+    aria-label="Yields and soil of {words.field_names[index]}"
+  >
     <AxisTitle title="Bushels" y={yield_floor - yield_height / 2.0}/>
     <AxisTitle title="Cards in the soil" y={soil_floor - soil_height / 2.0}/>
     for half in 0..=2 {

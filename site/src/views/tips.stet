@@ -11,8 +11,8 @@ var is_tap = false
 // A mouse event doesn't say what made it, so this notes the press that leads to one.
 pub fn note_press(event: PointerEvent) { @is_tap = event.touch or event.pen }
 
-// Anything that has a `data-tip` calls this `on.mouseup`. A tap ends with a mousedown and a mouseup,
-// and the mousedown would hide a tip that came sooner.
+// Anything that has a `data-tip` calls this `on.mouseup`. A tap ends with a mousedown and a
+// mouseup, and the mousedown would hide a tip that came sooner.
 pub fn show_if_tapped(id: Str) {
   if not @is_tap { return }
   selector = page.id_selector(id)
@@ -34,7 +34,11 @@ view TipBox(tip: Tip) {
     @shown = none
   }
 
-  <floating.Panel id="tapped-tip" anchor={:element(tip.selector)} placement={floating.Placement { align: :center }}>
+  <floating.Panel
+    id="tapped-tip"
+    anchor={:element(tip.selector)}
+    placement={floating.Placement { align: :center }}
+  >
     <span role="tooltip">{tip.words}</span>
   </floating.Panel>
 }
