@@ -141,7 +141,7 @@ def cases(random_screens):
     # Between them, these springs have every crop, with and without its tags. Each gets the narrowest
     # screen, both sides of a change in the layout, and others at random.
     rng = random.Random(1)
-    edges = [(560, 16), (900, 16), (1023, 16), (1100, 24), (1143, 20), (1263, 24)]
+    edges = [(560, 16), (900, 16), (1023, 16), (1100, 24), (1151, 18), (1263, 24)]
     for year in range(1, 13):
         planted = ["take_order"] + [{"place": [(year + field) % 5, field]} for field in range(4)]
         edge, text_size = edges[year % len(edges)]

@@ -114,8 +114,8 @@ small { color: #6f5d46; font-size: 0.75rem }
 }
 
 /* Where five whole packets don't fit, there are just their flaps, and the held packet's small print
-   unfolds above them. That's below 1024 pixels, or more if the browser's text is large. */
-@media (max-width: calc(543px + 30em)) {
+   unfolds above them. That's below 1024 pixels, or up to 1264 if the browser's text is large. */
+@media (max-width: 1023px), (max-width: 63.95em) and (max-width: 1263px) {
   .tray {
     --between: 5px;
     --print-room: 4.4rem;
