@@ -82,7 +82,7 @@ The page makes every move through `Game.play`, and the proofs cover any move in 
 - A crop is lost only to a second of its own pest, drawn from its own field at a risk above zero.
 - A round of "Draw while it's safe" leaves every crop growing. It draws once in each field that has no risk and a nutrient left, unless a weed there would cost an order that's due, and in no other.
 
-**Safe draws never leave a field short of an order that's due this year, once its harvest would fill it.** That's proved for a whole round of them. So is the rule for skipping a field, which stops them in no other case. That the field says why is only tested.
+**Safe draws never leave a field short of an order that's due this year, once its harvest would fill it.** That's proved for a whole round of them. It's proved too that an order stops them just when the conditions under Market orders hold. That the field says why is only tested.
 
 These are proved too:
 
@@ -119,7 +119,7 @@ That the page's words for those terms match them is only tested, and so are each
 
 It's proved that a neighbor who's choosing a move never looks up the next card, another year's packets or an order that isn't posted yet. How well they play is only tested. Over farms 1 to 200, Mabel averages 600, against 570 without orders.
 
-**No draw is made in a field within 0.7 seconds of any bite there.** The rule for the pause is proved: any draw of a crop's own pest starts it and no other move does, it lasts just that long, holds back only draws, and leaves the other fields as they were. The compiler checks that every move is saved by `play_together`. That this applies the rule is only tested. site/src/pausing.tests tries it with clicks, keys, reloads and two tabs.
+**No draw is made in a field within 0.7 seconds of any bite there.** The rule for the pause is proved: any draw of a crop's own pest starts it and no other move does, it lasts just that long, holds back only draws, and leaves the other fields as they were. The compiler checks that only `play_together` and the two functions that start a farm can save. That `play_together` applies the rule is only tested. site/src/pausing.tests tries it with clicks, keys, reloads and two tabs.
 
 **A saved game reopens with the crops, cards and bushels that it had.** This is tested, and not proved:
 
