@@ -1,5 +1,5 @@
 import test_tabs { BrowserTab, open_tab }
-import ./helpers { open_as, open_farm, play_first_year, sow_in_order }
+import ./helpers { open_as, open_farm, plain_moves, play_first_year, sow_in_order }
 
 with test_tabs
 
@@ -64,4 +64,13 @@ test "a challenge links to the farm that was played" {
   tab = open_as(:hal)
   tab.click("Challenge a friend")
   expect tab.copied()?.ends_with("/?farm=10") == true
+}
+
+test "a challenge gives the score and the page's own address, and says that it was copied" {
+  tab = open_farm(10, plain_moves(10))
+  expect tab.is_disabled("Almanac")
+  tab.click("Challenge a friend")
+  expect tab.is_visible("Copied your score, and a link to this farm.")
+  expect tab.copied()
+    == "I scored 64 bushels in Four Fields, Four Decks. Try the same farm: https://page.test/?farm=10"
 }

@@ -1,5 +1,5 @@
 import test_tabs { css, wait }
-import ../helpers { Press, open_farm, plan_in_order, plant }
+import ../helpers { Press, open_farm, plain_moves, plan_in_order, plant }
 
 with test_tabs
 
@@ -13,6 +13,20 @@ test "a held packet shows how many of its pests each field would have, and its l
     "Faces 2 beetles, averages 7.8 bushels",
     "Faces 4 beetles, averages 4.9 bushels",
   ]
+}
+
+test "a slot says what's in it, what a held packet would do there, and what grew last year" {
+  slot = css("#field-0 .slot strong, #field-0 .slot small")
+  tab = open_farm()
+  expect tab.texts(slot) == ["Bare soil", "Waiting for a packet"]
+  tab.press("q")
+  expect tab.texts(slot)[0] == "Plant wheat here"
+  tab.click(css("#field-0 .slot"))
+  expect tab.texts(css(".advice")) == ["3 more fields need a packet."]
+  expect tab.texts(css("#field-0 .deck-title")) == ["After wheat · 13 cards"]
+  tab.press("t")
+  expect tab.texts(slot) == ["Wheat → clover", "Faces 2 rabbits, averages 4.0 bushels"]
+  expect open_farm(10, plain_moves(10, years: 1)).texts(slot) == ["Bare soil", "Last year: wheat"]
 }
 
 test "planting shows the deck that the crop will leave, and taking it back undoes that" {
