@@ -5,20 +5,21 @@ import storage
 import widgets/dialog
 import widgets/toasts
 import ./rules/calendar { FarmNumber, FieldIndex, PacketIndex, field_count }
-import ./rules/game { Game, Move, Version }
+import ./rules/game { Game, Move }
 import ./rules/pauses { Pauses }
+import ./rules/versions { Version, todays_version }
 
 // The pauses take no part in a replay. They're saved to hold in other tabs, and after a reload.
 data Saved {
   farm: FarmNumber,
-  version: Version = :before_orders,
+  version: Version = :before_orders,  // The first saves had no version.
   moves: List<Move> = [],
   pauses: Pauses = Pauses(),
 }
 
 Saved is Json
 
-fn new_game(farm: FarmNumber) -> Saved { Saved { farm, version: :with_near_misses } }
+fn new_game(farm: FarmNumber) -> Saved { Saved { farm, version: todays_version } }
 
 var first_farm = random_farm()
 live saved = storage.slot("farm", new_game(@first_farm), on.outside_change: interrupt())

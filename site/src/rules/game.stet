@@ -4,10 +4,11 @@ import ./calendar { FarmNumber, FieldIndex, Offer, PacketIndex, Year, field_coun
 import ./crops { Card }
 import ./field { Field, is_draw, is_harvest, is_sowing }
 import ./market { Market }
-import ./orders { Order, Penalty, charge_for }
+import ./orders { Order, charge_for }
 import ./plan { Plan }
 import ./planting { Packet }
 import ./soil { Soil }
+import ./versions { Version, todays_version }
 
 pub type Move =
   | place(packet: PacketIndex, field: FieldIndex)
@@ -20,19 +21,6 @@ pub type Move =
   | give_back_order
 
 pub Move is Json
-
-// The rules that a game was started with, which it keeps to its end.
-pub type Version = before_orders | with_orders | with_near_misses
-pub Version is Json
-
-// What its orders' terms say of failing, if it has orders.
-pub fn Version.penalty(self) -> Penalty? {
-  match self {
-    :before_orders => none
-    :with_orders => :flat
-    :with_near_misses => :per_bushel
-  }
-}
 
 // A year is `gathered` once all four fields have been harvested or ruined.
 pub type Phase = planning | growing | gathered | over
@@ -71,7 +59,7 @@ pub type Game {
   claim every order in @market.orders { is_in_season(order, @year, @phase) }
   // A game that was started with a flat penalty keeps it for all its orders, and no other has one.
   claim every order in @market.orders {
-    (order.terms.penalty == :flat) == (@version == :with_orders)
+    (order.terms.penalty == :flat) == (@version == :with_flat_penalty)
   }
 
 // Whether an order can stand as it does at this point in a game. So a taken one is settled by the
@@ -88,7 +76,7 @@ spec fn is_in_season(order: Order, year: Year, phase: Phase) -> Bool {
   }
 }
 
-pub fn Game.new(farm: FarmNumber, version: Version = :with_near_misses) -> Game {
+pub fn Game.new(farm: FarmNumber, version: Version = todays_version) -> Game {
   claim result.farm == farm and result.year == 0 and result.phase == :planning
   claim result.version == version
   claim every index in 0..field_count { result.plan.packet_in(index) is none }
@@ -96,7 +84,7 @@ pub fn Game.new(farm: FarmNumber, version: Version = :with_near_misses) -> Game 
   Game { farm, version, fields: first_soils.map(first => Field(first)) }
 }
 
-pub fn Game.replay(farm: FarmNumber, moves: [Move], version: Version = :with_near_misses) -> Game {
+pub fn Game.replay(farm: FarmNumber, moves: [Move], version: Version = todays_version) -> Game {
   claim result.farm == farm and result.version == version
 
   var game = Game(farm, version)

@@ -1,8 +1,9 @@
 import random
 import ../helpers { plain_moves, plan_in_order, with_plain_summer }
-import ./game { Game, Move, Version }
+import ./game { Game, Move }
 import ./neighbors { Neighbor }
 import ./orders { Status }
+import ./versions { Version }
 
 fn standing(game: Game) -> List<(Status, Int)> {
   game.market.orders.map(order => (order.status, order.delivered))
@@ -121,7 +122,7 @@ fn Promise.status(self, game: Game) -> Status {
 
 fn Promise.cost(self, game: Game) -> Int {
   if @status(game) != :failed { return 0 }
-  if game.version == :with_orders { return 40 }
+  if game.version == :with_flat_penalty { return 40 }
   var cost = 0
   for _ in @got_in.size..@size {
     if cost < 40 { cost += 4 }
@@ -155,7 +156,7 @@ fn any_move(game: Game, roll: Int, field: Int, packet: Int) -> Move {
 
 test "after every move of 1,000 random games, the orders and the score match a slow model" {
   set_time_limit(2m)
-  version = each(Version.with_orders, Version.with_near_misses)
+  version = each(Version.with_flat_penalty, Version.with_near_misses)
   var ends = List<Status>(), shortfalls = Set<Int>(), shared_harvests = 0
   for farm in 1..=1000 {
     var game = Game(farm, version), clerk = Clerk(farm), rng = random.new(farm)

@@ -1,10 +1,11 @@
 // Three computer players, who farm the same fields with the same offers, to give a score meaning.
 import ./calendar { FarmNumber, FieldIndex, PacketIndex, field_count, packet_count, year_count }
-import ./game { Game, Move, Phase, Version }
+import ./game { Game, Move, Phase }
 import ./hunches
 import ./odds
 import ./orders
 import ./planting { Packet, Planting }
+import ./versions { Version, todays_version }
 
 pub table Neighbor | tends_soil: Bool | takes_risks: Bool {
   hal              | false            | true
@@ -16,7 +17,7 @@ pub table Neighbor | tends_soil: Bool | takes_risks: Bool {
 const nutrient_value = 0.8
 const weed_value = -0.3
 
-pub fn Neighbor.play(self, farm: FarmNumber, version: Version = :with_near_misses) -> Game {
+pub fn Neighbor.play(self, farm: FarmNumber, version: Version = todays_version) -> Game {
   var game = Game(farm, version)
   while game.phase != :over {
     for move in @next_moves(game) { game.play(move) }

@@ -2,12 +2,13 @@
 // make the same of them. These fingerprints were taken from the rules that players have saved with.
 //
 // If one differs, their games have changed, whether by an edit here or by a new `random` library.
-// Don't take it again. Put a version in the save, and keep these rules for saves that have none.
+// Don't take it again. Add a version in versions.stet, and keep these rules for the older ones.
 import ./calendar { FarmNumber, next_position, offer_for }
 import ./crops { Card }
-import ./game { Game, Move, Version }
+import ./game { Game, Move }
 import ./neighbors { Neighbor }
 import ./planting { Packet }
+import ./versions { Version }
 
 // Each step can be undone, so a change to any one number always changes the fingerprint.
 type Fingerprint { value: u32 = 1 }
@@ -169,7 +170,7 @@ fn trading_of(neighbor: Neighbor, version: Version) -> u32 {
 
 test "on two hundred farms with orders, the neighbors take, sow and draw as they always have" {
   set_time_limit(2m)
-  version = each(Version.with_orders, Version.with_near_misses)
+  version = each(Version.with_flat_penalty, Version.with_near_misses)
   expect Neighbor.all.map(neighbor => trading_of(neighbor, version))
     == [0x7216_d5fc, 0x0385_7315, 0x7e9c_0be3]
 }

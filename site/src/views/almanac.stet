@@ -26,7 +26,7 @@ pub view Almanac(game: Game, farmers: List<Farmer>) {
       <tabs.Tabs
         id="almanac"
         aria-label="Records"
-        items={Leaf.all.filter(it => it != :orders or game.version != :before_orders)}
+        items={Leaf.all.filter(it => it != :orders or game.version.has_orders())}
         selected={@leaf}
         on.select={@leaf = value}
       >

@@ -66,7 +66,7 @@ const near_miss_rule: Text =
 view OrderRules() {
   <div class="market">
     <h3>"Market orders"</h3>
-    if session.game.version == :before_orders {
+    if not session.game.version.has_orders() {
       <p>
         <strong>"This game was begun before there were orders. Your next will have them."</strong>
       </p>
@@ -90,7 +90,7 @@ view OrderRules() {
     <p>
       "A filled order pays {pay} more bushels at once. One that's still short when its last year's "
       "fourth crop is in or lost fails, and costs "
-      if session.game.version == :with_orders {
+      if session.game.version.penalty() == :flat {
         "{max_penalty}, even if that takes you below zero. "
         <strong>"This game was begun before near misses cost less."</strong>
         " In your next, a failed order will cost {near_miss_rule}."

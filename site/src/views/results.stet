@@ -31,7 +31,7 @@ pub view Results(game: Game) {
     <div class="verdict" tabindex="-1" autofocus>
       <p class="place">{verdict(@ahead)}</p>
       <h2>{words.bushels(game.score())}</h2>
-      if game.version != :before_orders {
+      if game.version.has_orders() {
         <p class="breakdown">
           "{game.bushels()} harvested + {game.market.paid()} paid − {game.market.penalties()} in penalties"
         </p>
