@@ -131,9 +131,10 @@ fn Note.words(self) -> List<Text> {
   state + @drawn.flat_map(kind => @packet.card_words(kind)) + [makeup(@cards())]
 }
 
+// These games take no orders, so `.stopped` is here to check that no field ever shows it.
 const field_parts: List<Text> = [
-  ".crop strong", ".risk strong", ".risk span", ".harvest", ".shortfall p", ".outcome strong",
-  ".drawn .sr-only", ".drawn small", ".makeup",
+  ".crop strong", ".risk strong", ".risk span", ".harvest", ".shortfall", ".stopped",
+  ".outcome strong", ".drawn .sr-only", ".drawn small", ".makeup",
 ]
 
 // This reads all four fields, since a move in one must leave the others alone.

@@ -25,6 +25,9 @@ pub Move is Json
 // A year is `gathered` once all four fields have been harvested or ruined.
 pub type Phase = planning | growing | gathered | over
 
+// Why "Draw while it's safe" takes no card from a field.
+pub type Stop = nothing_growing | no_nutrients | crop_at_risk | order_at_risk
+
 // One field is rich, one weedy, one thin, and one has pests left over from the last farmer.
 const first_soils: List<Soil> = [
   Soil(9, 2, [:wheat]),
@@ -118,14 +121,13 @@ pub fn Game.bushels_in(self, year: Year) -> Int {
   @fields.sum(field => field.seasons.get(year)?.grown.bushels() else 0)
 }
 
-// A draw for each field in which there's still something to gain, and no risk to its crop or to an
-// order that's due.
+// One round of "Draw while it's safe", which is a draw in each field where nothing stops it.
 pub fn Game.safe_draws(self) -> List<Move> {
-  claim every move in result { move is :draw(index) and @is_safe_to_draw(index) }
+  claim every move in result { move is :draw(index) and @cannot_be_ruined(index) }
   claim every index in 0..field_count {
     spec has_nutrient = @fields[index].planting?.pile.has(:nutrient) == true
     result.has(:draw(index))
-      == (@is_safe_to_draw(index) and has_nutrient and not @weed_would_cost_order(index))
+      == (@cannot_be_ruined(index) and has_nutrient and not @weed_would_cost_order(index))
   }
 
   // A field's first draw may be a bite, so a second wouldn't be safe.
@@ -134,20 +136,23 @@ pub fn Game.safe_draws(self) -> List<Move> {
   }
 
   var draws = List<Move>()
-  for index, field in @fields {
+  for index in 0..field_count {
     invariant every other in 0..field_count {
-      draws.has(:draw(other))
-        == (other < index
-          and @fields[other].planting?.has_safe_draw() == true
-          and not @weed_would_cost_order(other))
+      draws.has(:draw(other)) == (other < index and @why_safe_draws_stop(other) is none)
     }
 
-    if field.planting?.has_safe_draw() == true and not @weed_would_cost_order(index) {
-      draws.push(:draw(index))
-    }
+    if @why_safe_draws_stop(index) is none { draws.push(:draw(index)) }
   }
 
   draws
+}
+
+// The whole rule of a safe draw. If there are several reasons to stop, a field gives the first.
+pub fn Game.why_safe_draws_stop(self, index: FieldIndex) -> Stop? {
+  growing = @fields[index].planting else return :nothing_growing
+  if not growing.pile.has(:nutrient) { return :no_nutrients }
+  if growing.risk().ruinous > 0 { return :crop_at_risk }
+  if @weed_would_cost_order(index) { :order_at_risk } else { none }
 }
 
 // Whether this field's harvest alone would fill an order that's due this year, but wouldn't after
@@ -165,14 +170,12 @@ pub fn Game.weed_would_cost_order(self, index: FieldIndex) -> Bool {
   growing = @fields[index].planting else return false
   (now, weedier) = (growing.bushels(), growing.bushels() + growing.packet.worth(:weed))
   growing.pile.has(:weed) and @market.orders.any(order => {
-    order.wants(growing.packet.crop)
-      and order.terms.last_year == @year
-      and weedier < order.needed() <= now
+    order.wants(growing.packet.crop) and order.is_due_in(@year) and weedier < order.needed() <= now
   })
 }
 
 // Whether a crop is growing here that no card in its pile would ruin.
-pub spec fn Game.is_safe_to_draw(self, index: FieldIndex) -> Bool {
+pub spec fn Game.cannot_be_ruined(self, index: FieldIndex) -> Bool {
   @fields[index].planting is some(growing)
     and every card in growing.pile { not growing.would_ruin(card) }
 }

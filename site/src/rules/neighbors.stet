@@ -61,7 +61,7 @@ fn Neighbor.would_take_order(self, game: Game) -> Bool {
 }
 
 fn Neighbor.would_draw(self, game: Game, field: FieldIndex, planting: Planting) -> Bool {
-  if not @takes_risks { return planting.has_safe_draw() }
+  if not @takes_risks { return planting.can_gain_without_risk() }
   stakes = @stakes(game, field, planting.packet)
   odds.is_worth_drawing(planting, bushels => hunches.value_of(bushels, stakes))
 }

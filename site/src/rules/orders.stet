@@ -67,6 +67,9 @@ pub fn Order.new(farm: FarmNumber, index: OrderIndex, penalty: Penalty) -> Order
 
 pub fn Order.wants(self, crop: Crop) -> Bool { @status == :open and @terms.crop == crop }
 
+// Whether it will fail at the end of this year's summer, unless it's filled first.
+pub fn Order.is_due_in(self, year: Year) -> Bool { @status == :open and @terms.last_year == year }
+
 pub fn Order.needed(self) -> Int { @terms.size - @delivered }
 
 // How short a harvest of this size would leave it.
@@ -120,5 +123,5 @@ pub fn Order.receive(edit self, crop: Crop, bushels: Int, year: Year) -> Int {
 }
 
 pub fn Order.fail_if_due(edit self, year: Year) {
-  if @status == :open and @terms.last_year == year { @status = :failed }
+  if @is_due_in(year) { @status = :failed }
 }

@@ -98,7 +98,9 @@ pub fn Planting.risk(self) -> Risk {
 }
 
 // Whether another draw can't ruin the crop, and might still feed it.
-pub fn Planting.has_safe_draw(self) -> Bool { @risk().ruinous == 0 and @pile.has(:nutrient) }
+pub fn Planting.can_gain_without_risk(self) -> Bool {
+  @risk().ruinous == 0 and @pile.has(:nutrient)
+}
 
 pub fn Planting.draw(edit self, position: Size) {
   require position < @pile.size

@@ -41,8 +41,8 @@ test "a favored crop gets a bushel more from each nutrient" {
   expect after_drawing(packet, Soil(3, 1), [:nutrient, :nutrient, :weed]).bushels() == 7
 }
 
-test "safe draws end at the first bite, or with the last nutrient" {
-  expect wheat_after([:nutrient, :pest(:beans)]).has_safe_draw()
-  expect not wheat_after([:pest(:wheat)]).has_safe_draw()
-  expect not wheat_after(List.filled(5, Card.nutrient)).has_safe_draw()
+test "a crop can gain without risk until its first bite, or its last nutrient" {
+  expect wheat_after([:nutrient, :pest(:beans)]).can_gain_without_risk()
+  expect not wheat_after([:pest(:wheat)]).can_gain_without_risk()
+  expect not wheat_after(List.filled(5, Card.nutrient)).can_gain_without_risk()
 }

@@ -15,7 +15,7 @@ pub fn safe_draws_lose_no_crop(earlier: Game) -> Bool {
   var game = copy earlier
   draws = earlier.safe_draws()
   for at, move in draws {
-    invariant every later in draws[at..] { later is :draw(index) and game.is_safe_to_draw(index) }
+    invariant every later in draws[at..] { later is :draw(index) and game.cannot_be_ruined(index) }
     invariant every index in 0..field_count {
       is_growing(game, index) == is_growing(earlier, index)
     }
@@ -63,7 +63,7 @@ pub fn safe_draws_lose_no_order(earlier: Game, index: FieldIndex, order: Order) 
 proof fn a_safe_draw_keeps_enough(earlier: Game, later: Game, index: FieldIndex, order: Order) {
   require earlier.market.orders.has(order) and would_fill(earlier, index, order)
   require order.status == :open and order.terms.last_year == earlier.year
-  require earlier.is_safe_to_draw(index) and not earlier.weed_would_cost_order(index)
+  require earlier.cannot_be_ruined(index) and not earlier.weed_would_cost_order(index)
   require any card: Card { is_draw(earlier.fields[index], card, later.fields[index]) }
   claim would_fill(later, index, order)
 

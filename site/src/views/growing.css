@@ -57,16 +57,17 @@ p { margin: 0 }
 
 .enough { background: #bfe39a; color: var(--ink) }
 
-/* It keeps its line when it's empty, so that the fields below don't jump. */
-.shortfall {
+/* The bushels to make up, or why an order stops the safe draws. It keeps its line when it's empty,
+   so that the fields below don't jump. */
+.remarks {
   min-height: 1lh;
   margin: -4px 0 -7px;
   color: #ffd75e;
   font-size: 0.82rem;
   line-height: 1.25;
-  text-align: end;
 }
 
+.shortfall { text-align: end }
 .stopped { text-align: center; text-wrap: balance }
 
 .outcome {

@@ -2,6 +2,7 @@
 import ../rules/calendar { FieldIndex }
 import ../rules/crops { Card }
 import ../rules/field { Season }
+import ../rules/game { Stop }
 import ../rules/orders { Order }
 import ../rules/planting { Packet, Planting, Risk }
 import ../session
@@ -10,10 +11,11 @@ import ./cards { CardFace, Changes, Spread }
 
 pub view GrowingField(index: FieldIndex, planting: Planting) {
   live name = words.field_names[index]
+  live stop = session.game.why_safe_draws_stop(index)
 
   <div class="controls">
     <RiskMeter risk={planting.risk()}/>
-    <p class="hint">{hint(planting)}</p>
+    <p class="hint">{hint(planting.packet, @stop)}</p>
     <div class="choices">
       // A button that was `disabled` would lose the focus.
       <button
@@ -38,9 +40,11 @@ pub view GrowingField(index: FieldIndex, planting: Planting) {
       {outlook(order, planting.bushels())}
     </p>
   }
-  <div class="shortfall">
-    if planting.shortfall() > 0 { <p>"{words.bushels(planting.shortfall())} to make up"</p> }
-    if planting.has_safe_draw() and session.game.weed_would_cost_order(index) {
+  <div class="remarks">
+    if planting.shortfall() > 0 {
+      <p class="shortfall">"{words.bushels(planting.shortfall())} to make up"</p>
+    }
+    if @stop == :order_at_risk {
       <p class="stopped">"Safe draws stop: a weed would leave it short."</p>
     }
   </div>
@@ -66,10 +70,13 @@ pub view ClearedField(season: Season) {
   <Changes title="Deck now" earlier={season.grown.deck} later={season.soil}/>
 }
 
-fn hint(planting: Planting) -> Text {
-  pest = words.singular(:pest(planting.packet.crop))
-  if not planting.pile.has(:nutrient) { return "No nutrients are left to draw." }
-  if planting.bites() == 0 { "It can survive one {pest}." } else { "One more {pest} ruins it." }
+fn hint(packet: Packet, stop: Stop?) -> Text {
+  pest = words.singular(:pest(packet.crop))
+  match stop {
+    some(:no_nutrients) => "No nutrients are left to draw."
+    some(:crop_at_risk) => "One more {pest} ruins it."
+    else => "It can survive one {pest}."
+  }
 }
 
 fn outlook(order: Order, bushels: Int) -> Text {

@@ -49,7 +49,7 @@ test "a crow doesn't hurt cabbages that have been bitten, but a second moth ruin
 test "a field says how many bushels there are to make up, for just as long as there are any" {
   tab = open_farm()
   sow_in_order(tab)
-  offer = css("#field-0 .harvest, .shortfall p")
+  offer = css("#field-0 .harvest, .shortfall")
   expect tab.texts(offer) == ["Harvest 0"]
   draw(tab, 0, 1)
   expect tab.texts(offer) == ["Harvest 0", "1 bushel to make up"]

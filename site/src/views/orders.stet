@@ -20,7 +20,7 @@ pub view OrderBoard() {
 view OrderCard(order: Order) {
   live title = words.order_title(order.terms)
   live is_new = session.game.phase == :planning and order.terms.first_year == session.game.year
-  live is_due = order.status == :open and order.terms.last_year == session.game.year
+  live is_due = order.is_due_in(session.game.year)
 
   <li
     class="order"
