@@ -1,5 +1,6 @@
 import test_tabs { BrowserTab, css, open_tab }
-import ./helpers { harvest_all, open_as, open_farm, sow_in_order }
+import ./testing/clicks { harvest_all, sow_in_order }
+import ./testing/opening { open_as, open_farm }
 
 with test_tabs
 
@@ -13,20 +14,6 @@ test "each field starts with its own deck, laid face up" {
   ]
   expect tab.count(css("#field-3 .spread .face")) == 13
   expect tab.count(css("#field-3 .spread .face[data-tone=potatoes]")) == 2
-}
-
-test "planning, drawing and the results all fit a phone" {
-  set_time_limit(120s)
-  tab = open_farm()
-  tab.resize(360, 740)
-  expect not tab.overflows_horizontally(css("html"))
-  sow_in_order(tab)
-  expect not tab.overflows_horizontally(css("html"))
-  finished = open_as(:mabel)
-  finished.resize(360, 740)
-  expect not finished.overflows_horizontally(css("html"))
-  finished.click("Orders")
-  expect not finished.overflows_horizontally(css("html"))
 }
 
 test "on every screen, whatever has a tooltip can be reached by Tab" {

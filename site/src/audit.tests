@@ -1,7 +1,8 @@
 // Plays whole games as a suspicious player would, and checks the spec's rules by nothing but the
 // words on the page. It shares no code with the rules.
 import test_tabs { BrowserTab, css, wait }
-import ./helpers { draw_safe_cards, open_farm, sow }
+import ./testing/clicks { draw_safe_cards, sow }
+import ./testing/opening { open_farm }
 
 with test_tabs
 

@@ -1,5 +1,6 @@
 import test_tabs { css, wait }
-import ./helpers { open_farm, sow_in_order }
+import ./testing/clicks { sow_in_order }
+import ./testing/opening { open_farm }
 
 with test_tabs
 

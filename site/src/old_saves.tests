@@ -1,8 +1,9 @@
 // An earlier version of the page stored the files in old_saves/, so never write them again.
 import json
 import test_tabs { BrowserTab, css, open_blank_tab }
-import ./helpers { harvest_all, plain_moves, sow_in_order }
 import ./rules/game { Move }
+import ./testing/clicks { draw_to_bite, harvest_all, sow_in_order }
+import ./testing/move_lists { plain_moves }
 
 with test_tabs
 
@@ -128,7 +129,7 @@ test "such a game's later orders say that they cost 40, and do, even after a rel
   tab.click("Take the order")
   for year in 4..=6 {
     sow_in_order(tab)
-    for field in 0..4 { helpers.draw_to_bite(tab, field) }
+    for field in 0..4 { draw_to_bite(tab, field) }
     harvest_all(tab)
     if year < 6 { tab.click("Next year") }
     tab.reload()

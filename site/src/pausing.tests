@@ -1,8 +1,10 @@
 // Draw pauses after a bite. views/growing.tests lists farm 10's cards.
 import random
 import test_tabs { BrowserTab, css, open_tab, wait }
-import ./helpers { open_farm, plan_in_order, sow_in_order }
 import ./rules/calendar { FieldIndex }
+import ./testing/clicks { sow_in_order }
+import ./testing/move_lists { plan_in_order }
+import ./testing/opening { open_farm }
 
 with test_tabs
 

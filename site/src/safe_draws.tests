@@ -1,9 +1,8 @@
 // Where "Draw while it's safe" stops, and the reason that a field gives.
 import test_tabs { BrowserTab, css, wait }
-import ./helpers {
-  draw, draw_safe_cards, draw_to_bite, open_at_last_field, open_farm, plain_moves, plan_in_order,
-  sow_in_order,
-}
+import ./testing/clicks { draw, draw_safe_cards, draw_to_bite, sow_in_order }
+import ./testing/move_lists { plain_moves, plan_in_order }
+import ./testing/opening { open_at_last_field, open_farm }
 
 with test_tabs
 

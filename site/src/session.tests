@@ -1,5 +1,7 @@
 import test_tabs { BrowserTab, css, open_blank_tab, open_tab, wait }
-import ./helpers { draw, open_as, open_farm, sow_in_order }
+import ./testing/clicks { draw, draw_safe_cards, sow_in_order }
+import ./testing/move_lists { plain_moves, plan_in_order }
+import ./testing/opening { open_as, open_farm }
 
 with test_tabs
 
@@ -65,17 +67,17 @@ test "a draw is dropped if another tab has changed the risk that was shown" {
 
 test "safe draws take no risk in a field where another tab has just drawn a pest" {
   tab = open_with_unheard_bite()
-  helpers.draw_safe_cards(tab)
+  draw_safe_cards(tab)
   expect tab.texts(css(".outcome span")) == []
   expect tab.texts(css("#field-1 .risk strong")) == ["Risk 2 in 13"]
 
   // Now that it has caught up, the tab can draw the other fields' safe cards.
-  helpers.draw_safe_cards(tab)
+  draw_safe_cards(tab)
   expect tab.texts(css(".harvest")) == ["Harvest 6", "Harvest 12", "Harvest 8", "Harvest 2"]
 }
 
 test "if two tabs take an order at once it stays taken, and neither sows over an unseen answer" {
-  tab = open_farm(28, helpers.plain_moves(28, years: 1) + helpers.plan_in_order)
+  tab = open_farm(28, plain_moves(28, years: 1) + plan_in_order)
   untaken = tab.stored(:local, "farm")
   tab.press("a")
   taken = tab.stored(:local, "farm")

@@ -1,5 +1,7 @@
 import test_tabs { BrowserTab, open_tab }
-import ./helpers { open_as, open_farm, plain_moves, play_first_year, sow_in_order }
+import ./testing/clicks { play_first_year, sow_in_order }
+import ./testing/move_lists { plain_moves }
+import ./testing/opening { open_as, open_farm }
 
 with test_tabs
 

@@ -1,17 +1,17 @@
 // A finger can't rest on anything, so a tap shows its tooltip.
 import test_tabs { BoundingBox, BrowserTab, css, wait }
-import ./helpers { is_inside, open_phone, plain_moves, plan_in_order }
+import ./testing/move_lists { plain_moves, plan_in_order }
+import ./testing/opening { open_phone }
+import ./testing/screens { is_inside, phone_screen }
 
 with test_tabs
-
-const screen = BoundingBox { x: 0.0, y: 0.0, width: 390.0, height: 800.0 }
 
 // The tooltips that show, which have to be wholly on the screen.
 fn tips(tab: BrowserTab) -> List<Text> {
   wait(400ms)
   shown = tab.texts(css("[role=tooltip]"))
   if not shown.is_empty() {
-    expect is_inside(tab.bounding_box(css("[role=tooltip]")), screen)
+    expect is_inside(tab.bounding_box(css("[role=tooltip]")), phone_screen)
   }
 
   shown

@@ -1,5 +1,5 @@
 import random
-import ../helpers { plain_moves, plan_in_order, with_plain_summer }
+import ../testing/move_lists { plain_moves, plan_in_order, with_plain_summer }
 import ./game { Game, Move }
 import ./neighbors { Neighbor }
 import ./orders { Status }

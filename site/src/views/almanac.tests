@@ -1,5 +1,8 @@
 import test_tabs { css, role, wait }
-import ../helpers { open_farm, plain_moves, play_first_year, table_rows }
+import ../testing/clicks { play_first_year }
+import ../testing/move_lists { plain_moves }
+import ../testing/opening { open_farm }
+import ../testing/reading { table_rows }
 
 with test_tabs
 

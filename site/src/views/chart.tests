@@ -1,6 +1,6 @@
 import test_tabs { BrowserTab, css }
-import ../helpers { open_as }
 import ../rules/neighbors { Neighbor }
+import ../testing/opening { open_as }
 
 fn number(text: Str?) -> F64 { text?.to_float() else panic("that isn't a number") }
 

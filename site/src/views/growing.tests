@@ -4,7 +4,8 @@
 //   Cabbages: nutrient, nutrient, moth, nutrient, nutrient, crow, moth
 //   Potatoes: weed, nutrient, beetle, nutrient, beetle
 import test_tabs { css, wait }
-import ../helpers { draw, draw_safe_cards, harvest_all, open_farm, sow_in_order }
+import ../testing/clicks { draw, draw_safe_cards, harvest_all, sow_in_order }
+import ../testing/opening { open_farm }
 
 with test_tabs
 

@@ -1,5 +1,6 @@
 import test_tabs { css }
-import ../helpers { draw, draw_safe_cards, open_farm, sow_in_order }
+import ../testing/clicks { draw, draw_safe_cards, sow_in_order }
+import ../testing/opening { open_farm }
 
 test "only a harvested crop counts toward the barn and its year" with test_tabs {
   tab = open_farm()

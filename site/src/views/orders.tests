@@ -1,6 +1,9 @@
 import test_tabs { BrowserTab, css, wait }
-import ../helpers { Press, draw, open_at_last_beans, open_farm, plain_moves, sow_in_order }
 import ../rules/game { Move }
+import ../testing/clicks { Press, draw, draw_to_bite, harvest_all, sow_in_order }
+import ../testing/move_lists { plain_moves, plan_in_order }
+import ../testing/opening { open_at_last_beans, open_farm }
+import ../testing/reading { table_rows }
 
 with test_tabs
 
@@ -40,7 +43,7 @@ test "an order is taken or given back by its button or by A, until the fields ar
 }
 
 test "a full plan warns that sowing lets an untaken order go" {
-  tab = open_farm(28, plain_moves(28, years: 1) + helpers.plan_in_order)
+  tab = open_farm(28, plain_moves(28, years: 1) + plan_in_order)
   expect tab.has_text(css(".advice"), "If you sow without taking the new order, it goes.")
   tab.press("a")
   expect tab.has_text(css(".advice"), "Sow them")
@@ -49,7 +52,7 @@ test "a full plan warns that sowing lets an untaken order go" {
 test "a harvest that fills an order pays at once, and that's shown until the year ends" {
   tab = open_at_last_beans()
   expect gists(tab) == ["Due this year 28 beans by year 4 0 of 28"] and score(tab) == "65"
-  helpers.draw_to_bite(tab, 3)
+  draw_to_bite(tab, 3)
   expect tab.is_visible("Risk 1 in 2")
   tab.click("Harvest 28 from Chapel Field")
   expect score(tab) == "143" and tab.texts(css(".years b"))[3] == "50"
@@ -62,7 +65,7 @@ test "a harvest that fills an order pays at once, and that's shown until the yea
 
 test "an order fails when its last crop is ruined, and that's shown until the year ends" {
   tab = open_at_last_beans()
-  helpers.draw_to_bite(tab, 3)
+  draw_to_bite(tab, 3)
   draw(tab, 3, 1)
   expect tab.is_visible("The crows got the beans.")
   expect gists(tab) == ["Failed! −40 28 beans by year 4 0 of 28"] and score(tab) == "25"
@@ -72,12 +75,12 @@ test "an order fails when its last crop is ruined, and that's shown until the ye
 
 test "a near miss fails only with the year's fourth crop, and is announced with what it cost" {
   set_time_limit(2m)
-  tab = open_farm(28, plain_moves(28, years: 3, taken: [1]) + helpers.plan_in_order + [:sow])
+  tab = open_farm(28, plain_moves(28, years: 3, taken: [1]) + plan_in_order + [:sow])
   draw(tab, 3, 12)
   expect score(tab) == "43"
   tab.click("Harvest 26 from Chapel Field")
   expect score(tab) == "69"
-  for field in 0..3 { helpers.draw_to_bite(tab, field) }
+  for field in 0..3 { draw_to_bite(tab, field) }
   tab.click("Harvest 8 from Home Field")
   tab.click("Harvest 5 from Oak Field")
   expect gists(tab) == ["Due this year 28 beans by year 4 26 of 28"] and score(tab) == "82"
@@ -89,22 +92,22 @@ test "a near miss fails only with the year's fourth crop, and is announced with 
   expect gists(tab) == [] and score(tab) == "83"
   tab.click("Almanac")
   tab.click("Orders")
-  expect helpers.table_rows(tab, 2)[0] == "28 beans by year 4, Failed 26 of 28, cost 8"
+  expect table_rows(tab, 2)[0] == "28 beans by year 4, Failed 26 of 28, cost 8"
 }
 
 test "an order that was taken and given back costs nothing" {
   tab = open_at_last_beans(answers: [:take_order, :give_back_order])
-  helpers.draw_to_bite(tab, 3)
+  draw_to_bite(tab, 3)
   draw(tab, 3, 1)
   expect tab.is_visible("The crows got the beans.") and gists(tab) == [] and score(tab) == "65"
 }
 
 test "an order that's filled early is shown for just that year" {
   set_time_limit(2m)
-  tab = open_farm(3616, plain_moves(3616, years: 2, taken: [1]) + helpers.plan_in_order)
+  tab = open_farm(3616, plain_moves(3616, years: 2, taken: [1]) + plan_in_order)
   tab.click("Sow the fields")
-  for field in 0..4 { helpers.draw_to_bite(tab, field) }
-  helpers.harvest_all(tab)
+  for field in 0..4 { draw_to_bite(tab, field) }
+  harvest_all(tab)
   expect tab.is_visible("Autumn, year 3") and tab.texts(css(".news")) == ["Filled! +50"]
   tab.click("Next year")
   expect tab.texts(css(".news")) == ["New order"]
@@ -127,7 +130,7 @@ test "a wanted crop's field says what harvesting now would do for its order" {
   expect tab.texts(offer) == ["Harvest 26", "Harvesting now would leave the year 4 order 2 short."]
   draw(tab, 3, 1)
   expect tab.texts(offer) == ["Harvest 29", "Harvesting now would fill the year 4 order."]
-  helpers.draw_to_bite(tab, 3)
+  draw_to_bite(tab, 3)
   expect tab.texts(offer) == ["Harvest 28", "Harvesting now would fill the year 4 order."]
 }
 
@@ -135,7 +138,7 @@ test "with two orders for its crop, a field speaks of the sooner, and its harves
   spring: List<Move> = [:take_order, :place(0, 0), :place(1, 1), :place(3, 2), :place(2, 3), :sow]
   tab = open_farm(16, plain_moves(16, years: 3, taken: [1]) + spring)
   expect tab.texts(css(".outlook")) == ["Harvesting now would leave the year 4 order 10 short."]
-  helpers.draw_to_bite(tab, 2)
+  draw_to_bite(tab, 2)
   tab.click("Harvest 11 from Mill Field")
   expect gists(tab)
     == ["Filled! +50 28 beans by year 4 28 of 28", "Taken 32 beans by year 6 1 of 32"]

@@ -1,5 +1,6 @@
 import test_tabs { BoundingBox, BrowserTab, css, wait }
-import ../helpers { open_farm, plain_moves }
+import ../testing/move_lists { plain_moves }
+import ../testing/opening { open_farm }
 
 with test_tabs
 

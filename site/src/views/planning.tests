@@ -1,5 +1,7 @@
 import test_tabs { css, wait }
-import ../helpers { Press, open_farm, plain_moves, plan_in_order, plant }
+import ../testing/clicks { Press, plant }
+import ../testing/move_lists { plain_moves, plan_in_order }
+import ../testing/opening { open_farm }
 
 with test_tabs
 

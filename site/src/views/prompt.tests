@@ -1,7 +1,9 @@
 import json { Json }
 import test_tabs { BrowserTab, css, wait }
-import ../helpers { Press, open_as, open_farm, plan_in_order, play_first_year }
 import ../rules/game { Move }
+import ../testing/clicks { Press, play_first_year }
+import ../testing/move_lists { plan_in_order }
+import ../testing/opening { open_as, open_farm }
 
 with test_tabs
 

@@ -1,5 +1,7 @@
 import test_tabs { css }
-import ../helpers { open_as, open_farm, plain_moves, table_rows }
+import ../testing/move_lists { moves_of, plain_moves }
+import ../testing/opening { open_as, open_farm }
+import ../testing/reading { table_rows }
 
 with test_tabs
 
@@ -93,7 +95,7 @@ test "a player who takes no orders scores just their harvests" {
 
 test "the ranking goes by scores, and not by harvests" {
   // This player harvests just what Tilly does, and fails orders that she passes.
-  moves = helpers.moves_of(:tilly).flat_map(move => [move, :take_order])
+  moves = moves_of(:tilly).flat_map(move => [move, :take_order])
   tab = open_farm(moves: moves)
   expect tab.has_text(css(".breakdown"), "296 harvested") and tab.is_visible("Third in the valley")
   expect tab.texts(css(".standings strong")) == ["Old Mabel", "Timid Tilly", "You", "Hasty Hal"]

@@ -1,5 +1,6 @@
 import test_tabs { css }
-import ../helpers { draw, open_farm, sow_in_order }
+import ../testing/clicks { draw, sow_in_order }
+import ../testing/opening { open_farm }
 
 test "the picture shows the weeds and pests that were drawn, and how it ended" with test_tabs {
   tab = open_farm()

@@ -1,14 +1,15 @@
-// Spring on a phone's screen of 390 by 800, on a laptop's of 1366 by 768, and on those between.
+// What fits on a phone's screen, on a laptop's, and on those between.
 import test_tabs { BoundingBox, BrowserTab, css }
-import ./helpers { is_inside, open_at_last_beans, open_farm, open_phone, plain_moves }
 import ./rules/game { Move }
+import ./testing/clicks { draw_to_bite, sow_in_order }
+import ./testing/move_lists { plain_moves }
+import ./testing/opening { open_as, open_at_last_beans, open_farm, open_phone }
+import ./testing/screens { is_inside, laptop_screen, phone_screen }
 
 with test_tabs
 
-const screen = BoundingBox { x: 0.0, y: 0.0, width: 390.0, height: 800.0 }
-
 // There are this many matches, each is wholly in the frame, and none covers another.
-fn check_in_view(tab: BrowserTab, selector: Str, count: Int, frame: BoundingBox = screen) {
+fn check_in_view(tab: BrowserTab, selector: Str, count: Int, frame: BoundingBox = phone_screen) {
   boxes = tab.bounding_boxes(css(selector))
   expect boxes.size == count and not tab.overflows_horizontally(css(selector))
   for at, box in boxes {
@@ -19,7 +20,7 @@ fn check_in_view(tab: BrowserTab, selector: Str, count: Int, frame: BoundingBox 
 const table_parts = ".prompt, .slot, .deck-title, .makeup, .flap"
 
 fn check_spring(tab: BrowserTab) {
-  expect is_inside(tab.bounding_box(css("main")), screen)
+  expect is_inside(tab.bounding_box(css("main")), phone_screen)
   check_in_view(tab, table_parts, 18)
 }
 
@@ -32,6 +33,20 @@ fn read_packet(tab: BrowserTab, index: Int) -> List<Text> {
   lines = "{sheet} .worth, {sheet} .change"
   check_in_view(tab, lines, tab.count(css(lines)), frame: tab.bounding_box(css(sheet)))
   tab.texts(css(lines))
+}
+
+test "planning, drawing and the results all fit a phone" {
+  set_time_limit(120s)
+  tab = open_farm()
+  tab.resize(360, 740)
+  expect not tab.overflows_horizontally(css("html"))
+  sow_in_order(tab)
+  expect not tab.overflows_horizontally(css("html"))
+  finished = open_as(:mabel)
+  finished.resize(360, 740)
+  expect not finished.overflows_horizontally(css("html"))
+  finished.click("Orders")
+  expect not finished.overflows_horizontally(css("html"))
 }
 
 test "the fifth packet can be read and put in the last field, with no scrolling" {
@@ -48,7 +63,7 @@ test "the advice to pick a packet first covers none of them" {
   tab = open_phone()
   tab.tap(css("#field-0 .slot"))
   toast = tab.bounding_box(css("[data-kind=info]"))
-  expect is_inside(toast, screen) and not toast.overlaps(tab.bounding_box(css(".tray")))
+  expect is_inside(toast, phone_screen) and not toast.overlaps(tab.bounding_box(css(".tray")))
 }
 
 // Home Field gets one of these packets each year, and the last is only planned.
@@ -114,16 +129,15 @@ test "an order that's filled from the foot of a phone's page is in view" {
   set_time_limit(2m)
   tab = open_at_last_beans()
   tab.resize(390, 800)
-  helpers.draw_to_bite(tab, 3)
+  draw_to_bite(tab, 3)
   tab.scroll_by(css("#field-3"), 0.0, 2000.0)
   tab.click("Harvest 28 from Chapel Field")
-  expect not is_inside(tab.bounding_box(css("h1")), screen)
+  expect not is_inside(tab.bounding_box(css("h1")), phone_screen)
   check_in_view(tab, ".order.filled", 1)
 }
 
 test "a laptop shows two orders in full, with every packet, slot and deck" {
   set_time_limit(3m)
-  laptop = BoundingBox { x: 0.0, y: 0.0, width: 1366.0, height: 768.0 }
   (farm, moves) = with_two_orders()
   tab = open_farm(farm, moves)
   tab.resize(1366, 768)
@@ -133,7 +147,7 @@ test "a laptop shows two orders in full, with every packet, slot and deck" {
       tab,
       ".gist, .terms, .answer, .slot, .deck-title, .makeup, .packet",
       22,
-      frame: laptop,
+      frame: laptop_screen,
     )
   }
 }
