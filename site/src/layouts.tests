@@ -2,8 +2,8 @@
 import test_tabs { BoundingBox, BrowserTab, css }
 import ./rules/game { Move }
 import ./testing/clicks { draw_to_bite, sow_in_order }
-import ./testing/move_lists { plain_moves }
-import ./testing/opening { open_as, open_at_last_beans, open_farm, open_phone }
+import ./testing/move_lists { bare_year, plain_moves }
+import ./testing/opening { open_as, open_at_last_field, open_farm, open_phone }
 import ./testing/screens { is_inside, laptop_screen, phone_screen }
 
 with test_tabs
@@ -70,10 +70,8 @@ test "the advice to pick a packet first covers none of them" {
 fn years_of(packets: [Int]) -> List<Move> {
   var moves = List<Move>()
   for year, packet in packets {
-    for field in 0..4 { moves.push(:place((packet + field) % 5, field)) }
-    if year + 1 < packets.size {
-      moves.extend([:sow, :harvest(0), :harvest(1), :harvest(2), :harvest(3), :end_year])
-    }
+    plan = List.filled_by(4, field => Move.place((packet + field) % 5, field))
+    moves.append(if year + 1 < packets.size { bare_year(plan) } else { plan })
   }
 
   moves
@@ -127,7 +125,7 @@ test "a tap anywhere on a shortened order shows the rest" {
 
 test "an order that's filled from the foot of a phone's page is in view" {
   set_time_limit(2m)
-  tab = open_at_last_beans()
+  tab = open_at_last_field(28, year: 4, taken: [1])
   tab.resize(390, 800)
   draw_to_bite(tab, 3)
   tab.scroll_by(css("#field-3"), 0.0, 2000.0)

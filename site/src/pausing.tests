@@ -3,7 +3,7 @@ import random
 import test_tabs { BrowserTab, css, open_tab, wait }
 import ./rules/calendar { FieldIndex }
 import ./testing/clicks { sow_in_order }
-import ./testing/move_lists { plan_in_order }
+import ./testing/move_lists { plan_and_sow }
 import ./testing/opening { open_farm }
 
 with test_tabs
@@ -108,7 +108,7 @@ test "the pause holds in another tab, and after a reload" {
 }
 
 test "the bite that ruins a crop holds its field too, however soon the next is sown" {
-  tab = open_farm(15, plan_in_order + [:sow, :draw(2), :harvest(0), :harvest(1), :harvest(3)])
+  tab = open_farm(15, plan_and_sow + [:draw(2), :harvest(0), :harvest(1), :harvest(3)])
   for key in "3 s q 1 w 2 e 3 r 4 s 3".words() { tab.press(key) }
   expect tab.is_visible("Summer, year 2") and cards_drawn(tab, 2) == ""
   wait(700ms)
@@ -157,7 +157,7 @@ test "in any tab, a Draw is dropped just when it's within 0.7 seconds of any bit
   set_time_limit(5m)
   farm = each(1..=18)
   var rng = random.new(farm)
-  var tab = open_farm(farm, plan_in_order + [:sow])
+  var tab = open_farm(farm, plan_and_sow)
   var other = open_tab("/"), watcher = Watcher {}
 
   // On the last few farms, the player makes the first draws.

@@ -1,7 +1,7 @@
 // Where "Draw while it's safe" stops, and the reason that a field gives.
 import test_tabs { BrowserTab, css, wait }
 import ./testing/clicks { draw, draw_safe_cards, draw_to_bite, sow_in_order }
-import ./testing/move_lists { plain_moves, plan_in_order }
+import ./testing/move_lists { plain_moves, plan_and_sow }
 import ./testing/opening { open_at_last_field, open_farm }
 
 with test_tabs
@@ -63,7 +63,7 @@ test "the player's own Draw still works, and safe draws go on once a weed can be
 
 test "safe draws go on in the other fields while an order stops them in one" {
   set_time_limit(2m)
-  tab = open_farm(1519, plain_moves(1519, years: 3, taken: [1]) + plan_in_order + [:sow])
+  tab = open_farm(1519, plain_moves(1519, years: 3, taken: [1]) + plan_and_sow)
   draw(tab, 3, 8)
   expect tab.has_text(css("#field-3"), reason) and tab.is_enabled("Draw while it's safe")
   draw_safe_cards(tab)

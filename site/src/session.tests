@@ -1,7 +1,7 @@
 import test_tabs { BrowserTab, css, open_blank_tab, open_tab, wait }
 import ./testing/clicks { draw, draw_safe_cards, sow_in_order }
 import ./testing/move_lists { plain_moves, plan_in_order }
-import ./testing/opening { open_as, open_farm }
+import ./testing/opening { open_as, open_farm, open_save }
 
 with test_tabs
 
@@ -136,9 +136,7 @@ test "a save that can't be read gives a fresh game" {
 }
 
 test "a save that can't be read isn't passed over in silence" {
-  tab = open_blank_tab()
-  tab.store(:local, "farm", `{"farm":10,"moves":[{"place":[0,`)
-  tab.visit("/")
+  tab = open_save(`{"farm":10,"moves":[{"place":[0,`)
   expect tab.is_visible("Your saved game couldn't be read, so this is a new farm.")
 }
 

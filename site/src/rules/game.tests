@@ -1,5 +1,4 @@
-const sow_in_order: List<Move> = [:place(0, 0), :place(1, 1), :place(2, 2), :place(3, 3), :sow]
-const harvest_all: List<Move> = [:harvest(0), :harvest(1), :harvest(2), :harvest(3)]
+import ../testing/move_lists { bare_year, plan_and_sow }
 
 test "nothing is sown until each field has a packet, and then each gets its own" {
   var game = Game.replay(7, [:place(4, 0), :place(0, 1), :place(2, 2), :sow])
@@ -12,7 +11,7 @@ test "nothing is sown until each field has a packet, and then each gets its own"
 }
 
 test "a year can't end while a crop is growing" {
-  var game = Game.replay(7, sow_in_order + [:harvest(0), :harvest(1), :harvest(3), :end_year])
+  var game = Game.replay(7, plan_and_sow + [:harvest(0), :harvest(1), :harvest(3), :end_year])
   expect (game.year, game.phase) == (0, :growing)
   game.play(:harvest(2))
   expect game.phase == :gathered
@@ -22,24 +21,24 @@ test "the game is over after twelve years" {
   var game = Game(7)
   for year in 0..12 {
     expect (game.year, game.phase) == (year, :planning)
-    for move in sow_in_order + harvest_all + [:end_year] { game.play(move) }
+    for move in bare_year() { game.play(move) }
   }
 
   expect game.phase == :over and game.fields.all(field => field.seasons.size == 12)
 }
 
 test "the order in which fields are played doesn't change their cards" (farm: FarmNumber) {
-  one_way = Game.replay(farm, sow_in_order + [:draw(0), :draw(0), :draw(1)])
-  expect one_way == Game.replay(farm, sow_in_order + [:draw(1), :draw(0), :draw(0)])
+  one_way = Game.replay(farm, plan_and_sow + [:draw(0), :draw(0), :draw(1)])
+  expect one_way == Game.replay(farm, plan_and_sow + [:draw(1), :draw(0), :draw(0)])
 }
 
 test "a crop that's never harvested is ruined in the end" (farm: FarmNumber) {
-  game = Game.replay(farm, sow_in_order + List.filled(20, Move.draw(0)))
+  game = Game.replay(farm, plan_and_sow + List.filled(20, Move.draw(0)))
   expect game.fields[0].seasons.map(season => season.grown.is_ruined()) == [true]
 }
 
 test "whatever the moves, each field has one crop a year" (farm: FarmNumber, moves: List<Move>) {
-  var game = Game.replay(farm, sow_in_order)
+  var game = Game.replay(farm, plan_and_sow)
   for move in moves {
     game.play(move)
     years_sown = if game.phase == :planning { game.year } else { game.year + 1 }
@@ -64,7 +63,7 @@ test "on 200 farms with every order taken, no safe draw spoils a harvest that wo
   for farm in 1..=200 {
     var game = Game(farm)
     while game.phase != :over {
-      for move in [Move.take_order] + sow_in_order { game.play(move) }
+      for move in [Move.take_order] + plan_and_sow { game.play(move) }
       for index in 0..field_count {
         while game.safe_draws().has(:draw(index)) {
           was_enough = fills_due_order(game, index)

@@ -1,5 +1,5 @@
 import random
-import ../testing/move_lists { plain_moves, plan_in_order, with_plain_summer }
+import ../testing/move_lists { plain_moves, plan_and_sow, plan_in_order, with_plain_summer }
 import ./game { Game, Move }
 import ./neighbors { Neighbor }
 import ./orders { Status }
@@ -14,7 +14,7 @@ test "an order can be taken and given back until its first sowing, and not after
   var spring = plain_moves(28, years: 1) + [:take_order, :give_back_order]
   if is_taken { spring.push(:take_order) }
   autumn = with_plain_summer(28, spring + plan_in_order)
-  for moves in [spring + plan_in_order + [:sow], autumn, autumn + [:end_year]] {
+  for moves in [spring + plan_and_sow, autumn, autumn + [:end_year]] {
     game = Game.replay(28, moves)
     expect standing(game) == [(if is_taken { :open } else { :passed }, 0)]
     expect not game.allows(:take_order) and not game.allows(:give_back_order)

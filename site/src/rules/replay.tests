@@ -132,26 +132,8 @@ test "a thousand whole games replay with the crops, cards and bushels that they 
 }
 
 // The neighbors aren't saved either, so an old game's ranking depends on how they play now.
-fn farming_of(neighbor: Neighbor) -> u32 {
-  var found = Fingerprint {}
-  for farm in 1..=200 {
-    for season in neighbor.play(farm, :before_orders).fields.flat_map(field => field.seasons) {
-      found.add_packet(season.grown.packet)
-      found.add_cards(season.grown.drawn)
-    }
-  }
-
-  found.value
-}
-
-test "on two hundred farms without orders, the neighbors sow and draw as they always have" {
-  set_time_limit(2m)
-  expect Neighbor.all.map(neighbor => farming_of(neighbor))
-    == [0x2a0b_e324, 0x4e9e_914a, 0xec38_80d6]
-}
-
-// Which orders they take, and what they sow and draw for them.
-fn trading_of(neighbor: Neighbor, version: Version) -> u32 {
+// This covers which orders they take, if there are any, and what they sow and draw.
+fn farming_of(neighbor: Neighbor, version: Version) -> u32 {
   var found = Fingerprint {}
   for farm in 1..=200 {
     game = neighbor.play(farm, version)
@@ -168,9 +150,15 @@ fn trading_of(neighbor: Neighbor, version: Version) -> u32 {
   found.value
 }
 
+test "on two hundred farms without orders, the neighbors sow and draw as they always have" {
+  set_time_limit(2m)
+  expect Neighbor.all.map(neighbor => farming_of(neighbor, :before_orders))
+    == [0x2a0b_e324, 0x4e9e_914a, 0xec38_80d6]
+}
+
 test "on two hundred farms with orders, the neighbors take, sow and draw as they always have" {
   set_time_limit(2m)
   version = each(Version.with_flat_penalty, Version.with_near_misses)
-  expect Neighbor.all.map(neighbor => trading_of(neighbor, version))
+  expect Neighbor.all.map(neighbor => farming_of(neighbor, version))
     == [0x7216_d5fc, 0x0385_7315, 0x7e9c_0be3]
 }

@@ -3,6 +3,12 @@ import ../rules/game { Game, Move }
 import ../rules/neighbors { Neighbor }
 
 pub const plan_in_order: List<Move> = [:place(0, 0), :place(1, 1), :place(2, 2), :place(3, 3)]
+pub const plan_and_sow: List<Move> = plan_in_order + [:sow]
+
+// A whole year in which no card is drawn.
+pub fn bare_year(plan: List<Move> = plan_in_order) -> List<Move> {
+  plan + [:sow, :harvest(0), :harvest(1), :harvest(2), :harvest(3), :end_year]
+}
 
 // What this neighbor does on farm 10, for some years.
 pub fn moves_of(neighbor: Neighbor, years: Int = 12) -> List<Move> {

@@ -1,8 +1,8 @@
 import test_tabs { BrowserTab, css, wait }
 import ../rules/game { Move }
 import ../testing/clicks { Press, draw, draw_to_bite, harvest_all, sow_in_order }
-import ../testing/move_lists { plain_moves, plan_in_order }
-import ../testing/opening { open_at_last_beans, open_farm }
+import ../testing/move_lists { moves_to_last_field, plain_moves, plan_and_sow, plan_in_order }
+import ../testing/opening { open_at_last_field, open_farm }
 import ../testing/reading { table_rows }
 
 with test_tabs
@@ -49,8 +49,9 @@ test "a full plan warns that sowing lets an untaken order go" {
   expect tab.has_text(css(".advice"), "Sow them")
 }
 
+// Farm 28's first order is for 28 beans by year 4, when Chapel Field has the beans.
 test "a harvest that fills an order pays at once, and that's shown until the year ends" {
-  tab = open_at_last_beans()
+  tab = open_at_last_field(28, year: 4, taken: [1])
   expect gists(tab) == ["Due this year 28 beans by year 4 0 of 28"] and score(tab) == "65"
   draw_to_bite(tab, 3)
   expect tab.is_visible("Risk 1 in 2")
@@ -64,7 +65,7 @@ test "a harvest that fills an order pays at once, and that's shown until the yea
 }
 
 test "an order fails when its last crop is ruined, and that's shown until the year ends" {
-  tab = open_at_last_beans()
+  tab = open_at_last_field(28, year: 4, taken: [1])
   draw_to_bite(tab, 3)
   draw(tab, 3, 1)
   expect tab.is_visible("The crows got the beans.")
@@ -75,7 +76,7 @@ test "an order fails when its last crop is ruined, and that's shown until the ye
 
 test "a near miss fails only with the year's fourth crop, and is announced with what it cost" {
   set_time_limit(2m)
-  tab = open_farm(28, plain_moves(28, years: 3, taken: [1]) + plan_in_order + [:sow])
+  tab = open_farm(28, plain_moves(28, years: 3, taken: [1]) + plan_and_sow)
   draw(tab, 3, 12)
   expect score(tab) == "43"
   tab.click("Harvest 26 from Chapel Field")
@@ -96,7 +97,9 @@ test "a near miss fails only with the year's fourth crop, and is announced with 
 }
 
 test "an order that was taken and given back costs nothing" {
-  tab = open_at_last_beans(answers: [:take_order, :give_back_order])
+  moves = moves_to_last_field(28, year: 4, taken: [1])
+  answered = 1 + (moves.find(:take_order) else panic("no order was taken"))
+  tab = open_farm(28, moves[..answered] + [:give_back_order] + moves[answered..])
   draw_to_bite(tab, 3)
   draw(tab, 3, 1)
   expect tab.is_visible("The crows got the beans.") and gists(tab) == [] and score(tab) == "65"
@@ -124,7 +127,7 @@ test "a crop's packets are marked while an order for it is taken" {
 }
 
 test "a wanted crop's field says what harvesting now would do for its order" {
-  tab = open_at_last_beans()
+  tab = open_at_last_field(28, year: 4, taken: [1])
   offer = css(".harvest, .outlook")
   draw(tab, 3, 12)
   expect tab.texts(offer) == ["Harvest 26", "Harvesting now would leave the year 4 order 2 short."]

@@ -2,7 +2,7 @@ import json { Json }
 import test_tabs { BrowserTab, css, wait }
 import ../rules/game { Move }
 import ../testing/clicks { Press, play_first_year }
-import ../testing/move_lists { plan_in_order }
+import ../testing/move_lists { bare_year, plan_in_order }
 import ../testing/opening { open_as, open_farm }
 
 with test_tabs
@@ -36,9 +36,6 @@ test "a double click on Sow only sows, and a click a second later starts the saf
 data Save { farm: Int, moves: List<Move> }
 Save is Json
 
-const bare_year: List<Move> =
-  plan_in_order + [:sow, :harvest(0), :harvest(1), :harvest(2), :harvest(3), :end_year]
-
 test "on each button that moves the game on, a double click or tap does just what one click does" {
   set_time_limit(2m)
   (moves_made, button) = each(
@@ -49,7 +46,8 @@ test "on each button that moves the game on, a double click or tap does just wha
     (119, "See the results"),
     (120, "Try this farm again"),
   )
-  moves = List.filled_by(moves_made, at => bare_year[at % bare_year.size])
+  year = bare_year()
+  moves = List.filled_by(moves_made, at => year[at % year.size])
   var saves = List<Save>()
   for press in Press.all {
     tab = open_farm(moves: moves)
