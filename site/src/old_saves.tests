@@ -3,6 +3,7 @@ import test_tabs { BrowserTab, css }
 import ./testing/clicks { draw_to_bite, harvest_all, sow_in_order }
 import ./testing/move_lists { plain_moves }
 import ./testing/opening { open_farm, open_save }
+import ./testing/reading { card_effects, score }
 
 with test_tabs
 
@@ -36,8 +37,9 @@ test "a summer that an earlier version saved reopens with its crops and cards, a
       + `{"draw":2},{"harvest":2},{"draw":3}]}`
   )
   expect tab.texts(css(".crop strong")) == ["Wheat", "Pumpkins", "Potatoes"]
-  expect tab.texts(css(".drawn small")) == ["+6", "+6", "bite", "+4", "−1"]
-  expect tab.texts(css(".barn strong")) == ["4"]
+  expect List.filled_by(4, field => card_effects(tab, field))
+    == [[], ["+6", "+6", "bite"], ["+4"], ["−1"]]
+  expect score(tab) == "4"
   tab.click("Draw from Oak Field")
   expect tab.is_visible("The snails got the pumpkins.")
 }

@@ -5,12 +5,9 @@ import ./rules/calendar { FieldIndex }
 import ./testing/clicks { sow_in_order }
 import ./testing/move_lists { plan_and_sow }
 import ./testing/opening { open_farm }
+import ./testing/reading { bites_shown, cards_drawn }
 
 with test_tabs
-
-fn cards_drawn(tab: BrowserTab, field: Int) -> Text {
-  tab.texts(css("#field-{field} .drawn .sr-only")).join(" ").replace(":", "")
-}
 
 // Starts the safe draws, and returns just as their third round turns up Oak Field's snail.
 fn wait_for_snail(tab: BrowserTab) {
@@ -30,7 +27,7 @@ test "a Draw that comes just after an automatic bite is dropped, by button or ke
   wait(400ms)
   tab.press("2")
   wait(2s)
-  expect cards_drawn(tab, 1) == "nutrient nutrient snail"
+  expect cards_drawn(tab, 1) == ["nutrient", "nutrient", "snail"]
   expect tab.is_visible("Harvest 12 from Oak Field")
   tab.click("Draw from Oak Field")
   expect tab.is_visible("The snails got the pumpkins.")
@@ -44,7 +41,7 @@ test "a crop can be harvested just after an automatic bite, and the safe draws g
   tab.click("Harvest 12 from Oak Field")
   expect tab.texts(css(".outcome strong")) == ["12 bushels"]
   wait(2s)
-  expect cards_drawn(tab, 0) == "weed weed nutrient nutrient mouse"
+  expect cards_drawn(tab, 0) == ["weed", "weed", "nutrient", "nutrient", "mouse"]
 }
 
 fn draw_twice(tab: BrowserTab, field: FieldIndex, by_key: Bool) {
@@ -62,10 +59,10 @@ test "a double Draw stops at a bite, and counts twice if there's none" {
   sow_in_order(tab)
   by_key = each(false, true)
   draw_twice(tab, 2, by_key)
-  expect cards_drawn(tab, 2) == "moth"
+  expect cards_drawn(tab, 2) == ["moth"]
   expect tab.is_visible("Risk 1 in 9") and tab.is_disabled("Draw from Mill Field")
   draw_twice(tab, 3, by_key)
-  expect cards_drawn(tab, 3) == "nutrient nutrient"
+  expect cards_drawn(tab, 3) == ["nutrient", "nutrient"]
   expect tab.is_visible("Harvest 8 from Chapel Field")
   wait(1s)
   tab.click("Draw from Mill Field")
@@ -84,7 +81,8 @@ test "a paused Draw looks unavailable for just 0.7 seconds, and keeps the focus"
   tab.press("space")
   expect tab.is_disabled("Draw from Oak Field") and tab.is_focused("Draw from Oak Field")
   wait(1ms)
-  expect tab.is_enabled("Draw from Oak Field") and cards_drawn(tab, 1) == "nutrient nutrient snail"
+  expect tab.is_enabled("Draw from Oak Field")
+    and cards_drawn(tab, 1) == ["nutrient", "nutrient", "snail"]
   tab.press("enter")
   expect tab.is_visible("The snails got the pumpkins.")
 }
@@ -110,10 +108,10 @@ test "the pause holds in another tab, and after a reload" {
 test "the bite that ruins a crop holds its field too, however soon the next is sown" {
   tab = open_farm(15, plan_and_sow + [:draw(2), :harvest(0), :harvest(1), :harvest(3)])
   for key in "3 s q 1 w 2 e 3 r 4 s 3".words() { tab.press(key) }
-  expect tab.is_visible("Summer, year 2") and cards_drawn(tab, 2) == ""
+  expect tab.is_visible("Summer, year 2") and cards_drawn(tab, 2) == []
   wait(700ms)
   tab.press("3")
-  expect tab.count(css("#field-2 .drawn .face")) == 1
+  expect cards_drawn(tab, 2).size == 1
 }
 
 type Way = click | digit | enter
@@ -129,10 +127,6 @@ fn press_draw(tab: BrowserTab, field: FieldIndex, way: Way) {
 
 // A player who times the pauses by what the page shows.
 type Watcher { bites: [Int; 4] = [0; 4], time_left: [Duration; 4] = [0s; 4] }
-
-fn bites_shown(tab: BrowserTab, field: FieldIndex) -> Int {
-  tab.count(css("#field-{field} [data-role=own_pest]"))
-}
 
 fn Watcher.look(edit self, tab: BrowserTab) {
   for field in 0..4 {

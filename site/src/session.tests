@@ -2,6 +2,7 @@ import test_tabs { BrowserTab, css, open_blank_tab, open_tab, wait }
 import ./testing/clicks { draw, draw_safe_cards, sow_in_order }
 import ./testing/move_lists { plain_moves, plan_in_order }
 import ./testing/opening { open_as, open_farm, open_save }
+import ./testing/reading { score }
 
 with test_tabs
 
@@ -118,13 +119,13 @@ test "whatever is done to a game that's out of date, the tab only catches up" {
     (12, "Try this farm again"),
   )
   tab = open_as(:tilly, years: each(1, 3, 11))
-  (newest, barn) = (tab.stored(:local, "farm"), tab.texts(css(".barn")))
+  (newest, newest_score) = (tab.stored(:local, "farm"), score(tab))
   stale = open_as(:hal, years: years)
   stale.store(:local, "farm", newest, is_heard: false)
   for step in steps.split_text(", ") { stale.click(step) }
-  expect stale.texts(css(".barn")) == barn
+  expect score(stale) == newest_score
   stale.reload()
-  expect stale.texts(css(".barn")) == barn
+  expect score(stale) == newest_score
 }
 
 test "a save that can't be read gives a fresh game" {

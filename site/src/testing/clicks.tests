@@ -1,5 +1,6 @@
 // What a player does on the page.
 import test_tabs { BrowserTab, css, wait }
+import ./reading { bites_shown }
 
 pub fn plant(tab: BrowserTab, packet: Int, field: Int) {
   tab.click(css("#packet-{packet}"))
@@ -29,7 +30,7 @@ pub fn draw(tab: BrowserTab, field: Int, cards: Int) {
 }
 
 pub fn draw_to_bite(tab: BrowserTab, field: Int) {
-  while tab.count(css("#field-{field} [data-role=own_pest]")) == 0 { draw(tab, field, 1) }
+  while bites_shown(tab, field) == 0 { draw(tab, field, 1) }
 }
 
 pub fn draw_safe_cards(tab: BrowserTab) {

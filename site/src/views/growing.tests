@@ -6,6 +6,7 @@
 import test_tabs { css, wait }
 import ../testing/clicks { draw, draw_safe_cards, harvest_all, sow_in_order }
 import ../testing/opening { open_farm }
+import ../testing/reading { card_effects }
 
 with test_tabs
 
@@ -28,7 +29,7 @@ test "the pile and the meter mark the crop's own pests, and no others" {
   sow_in_order(tab)
   draw(tab, 3, 3)
   expect tab.texts(css("#field-3 .crop")) == ["Potatoes nutrient +3, weed −1"]
-  expect tab.texts(css("#field-3 .drawn small")) == ["−1", "+3", "bite"]
+  expect card_effects(tab, 3) == ["−1", "+3", "bite"]
   expect tab.texts(css("#field-3 .makeup")) == ["6 nutrients, 2 weeds, 1 moth, 3 beetles"]
   expect (tab.count(css(".alarming")), tab.count(css(".alarming > [data-tone=potatoes]"))) == (3, 3)
   expect (tab.count(css("#field-3 .ruinous")), tab.count(css("#field-3 .notches i"))) == (3, 12)
@@ -39,7 +40,7 @@ test "a crow doesn't hurt cabbages that have been bitten, but a second moth ruin
   tab = open_farm()
   sow_in_order(tab)
   draw(tab, 2, 6)
-  expect tab.texts(css("#field-2 .drawn small")) == ["+4", "+4", "bite", "+4", "+4", "0"]
+  expect card_effects(tab, 2) == ["+4", "+4", "bite", "+4", "+4", "0"]
   expect tab.is_visible("Risk 1 in 4") and tab.is_visible("Harvest 16 from Mill Field")
   draw(tab, 2, 1)
   expect tab.is_visible("The moths got the cabbages.") and tab.count(css("#field-2 button")) == 0

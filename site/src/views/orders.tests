@@ -3,14 +3,12 @@ import ../rules/game { Move }
 import ../testing/clicks { Press, draw, draw_to_bite, harvest_all, sow_in_order }
 import ../testing/move_lists { moves_to_last_field, plain_moves, plan_and_sow, plan_in_order }
 import ../testing/opening { open_at_last_field, open_farm }
-import ../testing/reading { table_rows }
+import ../testing/reading { score, table_rows }
 
 with test_tabs
 
 // These are live regions, so a screen reader announces each change.
 fn gists(tab: BrowserTab) -> List<Text> { tab.texts(css(".order [role=status]")) }
-
-fn score(tab: BrowserTab) -> Text { tab.texts(css(".barn strong"))[0] }
 
 test "year 1 has no order, and year 2 posts one with all its terms" {
   expect gists(open_farm(28)) == []

@@ -4,6 +4,7 @@ import ../rules/game { Move }
 import ../testing/clicks { Press, play_first_year }
 import ../testing/move_lists { bare_year, plan_in_order }
 import ../testing/opening { open_as, open_farm }
+import ../testing/reading { draw_counts }
 
 with test_tabs
 
@@ -27,10 +28,10 @@ test "a double click on Sow only sows, and a click a second later starts the saf
   tab.double_click("Sow the fields")
   wait(1s)
   expect tab.is_visible("Summer, year 1")
-  expect tab.count(css(".drawn .face")) == 0
+  expect draw_counts(tab) == [0, 0, 0, 0]
   tab.click("Draw while it's safe")
   wait(2s)
-  expect tab.count(css(".drawn .face")) == 14
+  expect draw_counts(tab) == [5, 3, 3, 3]
 }
 
 data Save { farm: Int, moves: List<Move> }
@@ -68,5 +69,5 @@ test "by the keyboard, two quick presses of S or Enter sow and then draw, and th
   expect tab.is_focused("Draw while it's safe")
   tab.press(key)
   wait(2s)
-  expect tab.count(css(".drawn .face")) == 14
+  expect draw_counts(tab) == [5, 3, 3, 3]
 }

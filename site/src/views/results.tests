@@ -1,7 +1,7 @@
 import test_tabs { css }
 import ../testing/move_lists { moves_of, plain_moves }
 import ../testing/opening { open_as, open_farm }
-import ../testing/reading { table_rows }
+import ../testing/reading { score, table_rows }
 
 with test_tabs
 
@@ -23,16 +23,17 @@ test "a tie for first place is a win" {
 
 test "the results split the score, and the charts count only harvests" {
   set_time_limit(2m)
-  (taken, score, breakdown) = if each(true, false) {
+  (taken, total, breakdown) = if each(true, false) {
     ([1, 2, 3, 4, 5][..], "138", "220 harvested + 50 paid − 132 in penalties")
   } else {
     ([1, 5][..], "320", "220 harvested + 100 paid − 0 in penalties")
   }
 
   tab = open_farm(28, plain_moves(28, taken: taken))
-  expect tab.texts(css(".barn strong, .verdict h2, .breakdown, .player b"))
-    == [score, "{score} bushels", breakdown, score]
-  expect tab.texts(css("figcaption span")) == [27, 9, 48, 136].map(total => "{total} bushels")
+  expect score(tab) == total
+  expect tab.texts(css(".verdict h2, .breakdown, .player b"))
+    == ["{total} bushels", breakdown, total]
+  expect tab.texts(css("figcaption span")) == [27, 9, 48, 136].map(crops => "{crops} bushels")
   expect tab.texts(css(".years b")).filter_map(figure => figure.to_int()).sum() == 220
 }
 
@@ -80,7 +81,8 @@ test "a neighbor's near miss costs less even if the player took no orders" {
 
 test "a score below zero is shown, ranked and shared as it is" {
   tab = open_farm(10, plain_moves(10, taken: [1, 2, 3, 4, 5]))
-  expect tab.texts(css(".barn strong, .verdict h2, .player b")) == ["−136", "−136 bushels", "−136"]
+  expect score(tab) == "−136"
+  expect tab.texts(css(".verdict h2, .player b")) == ["−136 bushels", "−136"]
   expect tab.texts(css(".standings strong"))[3] == "You" and tab.is_visible("Twelve lean years")
   expect tab.texts(css(".standings b"))[1] == "296"
   expect tab.attribute(css(".player i"), "style")?.starts_with("width: 0%") == true
