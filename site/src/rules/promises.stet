@@ -1,5 +1,8 @@
-// The harms that must never come to a player, in terms of the moves that the page makes. Nothing
-// calls these functions. Each plays some moves, and its claim is proved for every game.
+// The harms that must never come to a player, grouped by the rule that they keep.
+//
+// Nothing calls these functions. Each takes any game as `earlier`, makes a move or a round of safe
+// draws, and returns the game that follows. What it promises of that `result` is all in its claims,
+// so there's no need to read its body.
 import ./calendar { FieldIndex, field_count }
 import ./crops { Card }
 import ./field { is_draw }
@@ -8,9 +11,44 @@ import ./orders { Order, Status }
 import ./pauses { Pauses }
 import ./planting { Planting }
 
+// Rule: the risk is exact, and other crops' pests never count.
+
+// A crop that the player hasn't harvested is lost only to a draw from its own field, at a risk
+// above zero, of a second of its own pest.
+pub fn only_a_risk_taken_loses_a_crop(earlier: Game, move: Move, index: FieldIndex) -> Game {
+  spec is_lost = not is_growing(result, index) and move != :harvest(index)
+  claim if earlier.fields[index].planting is some(shown) and is_lost {
+    move == :draw(index)
+      and shown.risk().ruinous > 0
+      and shown.drawn.has(:pest(shown.packet.crop))
+      and latest_card(result, index) == some(:pest(shown.packet.crop))
+  }
+
+  after(earlier, move)
+}
+
+// A draw turns up a card. If that's another crop's pest, the crop is still growing, is worth the
+// same, and has no more cards to fear.
+pub fn other_pests_do_no_harm(earlier: Game, index: FieldIndex) -> Game {
+  spec card = latest_card(result, index)
+  claim if is_growing(earlier, index) { card is not none }
+  claim if earlier.fields[index].planting is some(shown) and card is some(:pest(host)) {
+    if host != shown.packet.crop {
+      result.fields[index].planting is some(now)
+        and now.bites() == shown.bites()
+        and now.bushels() == shown.bushels()
+        and now.risk().ruinous == shown.risk().ruinous
+    }
+  }
+
+  after(earlier, :draw(index))
+}
+
+// Rule: safe draws cost neither a crop nor an order that's due.
+
 // A whole round of "Draw while it's safe" leaves every crop growing.
-pub fn safe_draws_lose_no_crop(earlier: Game) -> Bool {
-  claim result
+pub fn safe_draws_lose_no_crop(earlier: Game) -> Game {
+  claim every index in 0..field_count { is_growing(result, index) == is_growing(earlier, index) }
 
   var game = copy earlier
   draws = earlier.safe_draws()
@@ -23,27 +61,19 @@ pub fn safe_draws_lose_no_crop(earlier: Game) -> Bool {
     game.play(move)
   }
 
-  for index in 0..field_count {
-    if is_growing(game, index) != is_growing(earlier, index) { return false }
-  }
-
-  true
+  game
 }
 
 // If a field's harvest would fill an order that's due this year, it still would after a whole round
 // of "Draw while it's safe".
-pub fn safe_draws_lose_no_order(earlier: Game, index: FieldIndex, order: Order) -> Bool {
-  claim result
-
-  is_due = order.status == :open and order.terms.last_year == earlier.year
-  if not (earlier.market.orders.has(order) and is_due and would_fill(earlier, index, order)) {
-    return true
-  }
+pub fn safe_draws_lose_no_order(earlier: Game, index: FieldIndex, order: Order) -> Game {
+  spec was_enough = is_due(earlier, order) and would_fill(earlier, index, order)
+  claim if was_enough { would_fill(result, index, order) }
 
   var game = copy earlier
   draws = earlier.safe_draws()
   for at, move in draws {
-    invariant would_fill(game, index, order)
+    invariant if was_enough { would_fill(game, index, order) }
     invariant every later in draws[at..] {
       later != :draw(index) or identical(game.fields[index], earlier.fields[index])
     }
@@ -57,16 +87,18 @@ pub fn safe_draws_lose_no_order(earlier: Game, index: FieldIndex, order: Order) 
     }
   }
 
-  would_fill(game, index, order)
+  game
 }
 
+// This is only a step in the proof above.
 proof fn a_safe_draw_keeps_enough(earlier: Game, later: Game, index: FieldIndex, order: Order) {
-  require earlier.market.orders.has(order) and would_fill(earlier, index, order)
-  require order.status == :open and order.terms.last_year == earlier.year
   require earlier.cannot_be_ruined(index) and not earlier.weed_would_cost_order(index)
   require any card: Card { is_draw(earlier.fields[index], card, later.fields[index]) }
-  claim would_fill(later, index, order)
 
+  spec was_enough = is_due(earlier, order) and would_fill(earlier, index, order)
+  claim if was_enough { would_fill(later, index, order) }
+
+  if not was_enough { return }
   was = earlier.fields[index].planting else return
   now = later.fields[index].planting else return
   card = now.drawn.last() else return
@@ -76,77 +108,44 @@ proof fn a_safe_draw_keeps_enough(earlier: Game, later: Game, index: FieldIndex,
   prove card != :weed or was.tally() - was.packet.crop.per_weed >= order.needed()
 }
 
-// A crop that the player hasn't harvested is lost only to a draw from its own field, at a risk
-// above zero, of a second of its own pest.
-pub fn only_a_risk_taken_loses_a_crop(earlier: Game, move: Move, index: FieldIndex) -> Bool {
-  claim result
+// Rule: no draw is made in a field within 0.7 seconds of a bite there.
 
-  shown = earlier.fields[index].planting else return true
-  var game = copy earlier
-  game.play(move)
-  if is_growing(game, index) or move == :harvest(index) { return true }
-  lost = game.fields[index].seasons.last()?.grown else return false
-  move == :draw(index)
-    and shown.risk().ruinous > 0
-    and shown.drawn.has(:pest(shown.packet.crop))
-    and lost.drawn.last() == some(:pest(shown.packet.crop))
-}
-
-// For 0.7 seconds after a crop draws its own pest, its field takes no draw, and then it does again.
-// A field that wasn't bitten waits no more or less than it would have.
+// The move is made at `moved_at`, and the player tries to draw at `now`.
 pub fn a_bite_leaves_time_to_read(
   earlier: Game,
   move: Move,
   pauses: Pauses,
   index: FieldIndex,
-  drawn_at: Moment,
+  moved_at: Moment,
   now: Moment,
-) -> Bool {
-  claim result
+) -> Game {
+  spec has_drawn = move == :draw(index) and is_growing(earlier, index)
+  spec is_bitten = has_drawn
+    and latest_crop(result, index) is some(crop)
+    and crop.drawn.last() == some(:pest(crop.packet.crop))
+  spec wait = pauses.after_moves(earlier, result, moved_at).time_left(:draw(index), now)
 
-  var game = copy earlier
-  game.play(move)
-  wait = pauses.after_moves(earlier, game, drawn_at).time_left(:draw(index), now)
-  if move != :draw(index) or not is_growing(earlier, index) {
-    return wait == pauses.time_left(:draw(index), now)
-  }
+  // A bite can't be missed for want of a crop to look at.
+  claim if has_drawn { latest_crop(result, index) is not none }
 
-  field = game.fields[index]
-  crop = field.planting else field.seasons.last()?.grown else return false
-  if crop.drawn.last() != some(:pest(crop.packet.crop)) {
-    return wait == pauses.time_left(:draw(index), now)
-  }
+  // For 0.7 seconds after a crop draws its own pest, its field takes no draw, and then it does.
+  claim if is_bitten and now >= moved_at { (wait is not none) == (now - moved_at < 700ms) }
 
-  now < drawn_at or (wait is not none) == (now - drawn_at < 700ms)
+  // A field that wasn't bitten waits no more or less than it would have.
+  claim if not is_bitten { wait == pauses.time_left(:draw(index), now) }
+
+  after(earlier, move)
 }
 
-// After another crop's pest, a crop is still growing, is worth the same, and has no more cards to
-// fear.
-pub fn other_pests_do_no_harm(earlier: Game, index: FieldIndex) -> Bool {
-  claim result
-
-  shown = earlier.fields[index].planting else return true
-  var game = copy earlier
-  game.play(:draw(index))
-  field = game.fields[index]
-  now = field.planting else field.seasons.last()?.grown else return false
-  card = now.drawn.last() else return false
-  if card is not :pest(_) or card == :pest(shown.packet.crop) { return true }
-  is_growing(game, index)
-    and now.bites() == shown.bites()
-    and now.bushels() == shown.bushels()
-    and now.risk().ruinous == shown.risk().ruinous
-}
+// Rule: a bushel is harvested once, and counts toward one order at most.
 
 // A harvest adds just what was on offer to its field's total, and nothing else changes that total.
-pub fn only_a_harvest_adds_bushels(earlier: Game, move: Move, index: FieldIndex) -> Bool {
-  claim result
+pub fn only_a_harvest_adds_bushels(earlier: Game, move: Move, index: FieldIndex) -> Game {
+  spec on_offer = earlier.fields[index].planting?.bushels() else 0
+  spec gained = result.fields[index].bushels() - earlier.fields[index].bushels()
+  claim gained == if move == :harvest(index) { on_offer } else { 0 }
 
-  on_offer = earlier.fields[index].planting?.bushels() else 0
-  var game = copy earlier
-  game.play(move)
-  gained = game.fields[index].bushels() - earlier.fields[index].bushels()
-  gained == if move == :harvest(index) { on_offer } else { 0 }
+  after(earlier, move)
 }
 
 // A move gives the orders, between them, no more than it harvests.
@@ -154,9 +153,7 @@ pub fn no_bushel_counts_twice(earlier: Game, move: Move) -> Game {
   spec harvested = harvested_by(earlier, move)?.bushels() else 0
   claim result.market.delivered() <= earlier.market.delivered() + harvested
 
-  var game = copy earlier
-  game.play(move)
-  game
+  after(earlier, move)
 }
 
 // No order misses its share of a harvest, even the last one before it's due.
@@ -168,26 +165,26 @@ pub fn a_harvest_counts_at_once(earlier: Game, move: Move) -> Game {
     }
   }
 
-  var game = copy earlier
-  game.play(move)
-  game
+  after(earlier, move)
 }
 
-// An order never loses bushels. It gains them only while it's taken, in its own years, from a
-// harvest of its own crop.
-pub fn an_order_gets_only_its_own_crop(earlier: Game, move: Move, at: Size) -> Bool {
-  claim result
+// An order starts with no bushels, and never loses any. It gains them only while it's taken, in its
+// own years, from a harvest of its own crop.
+pub fn an_order_gets_only_its_own_crop(earlier: Game, move: Move, at: Size) -> Game {
+  spec before = earlier.market.orders.get(at)
+  spec later = result.market.orders.get(at)
+  claim if before is none and later is some(now) { now.delivered == 0 }
+  claim if before is some(was) and later is some(now) and now.delivered != was.delivered {
+    now.delivered > was.delivered
+      and was.status == :open
+      and was.terms.first_year <= earlier.year <= was.terms.last_year
+      and harvested_by(earlier, move)?.packet.crop == was.terms.crop
+  }
 
-  var game = copy earlier
-  game.play(move)
-  now = game.market.orders.get(at) else return true
-  was = earlier.market.orders.get(at) else return now.delivered == 0
-  if now.delivered == was.delivered { return true }
-  now.delivered > was.delivered
-    and was.status == :open
-    and was.terms.first_year <= earlier.year <= was.terms.last_year
-    and harvested_by(earlier, move)?.packet.crop == was.terms.crop
+  after(earlier, move)
 }
+
+// Rule: a taken order is filled or failed just once, and a failed one is charged just once.
 
 // Nobody is bound by an order that they didn't take, or let off one that they didn't give back. Its
 // terms never change, and once it's passed, filled or failed, nothing about it does.
@@ -201,27 +198,65 @@ pub fn an_order_is_settled_just_once(earlier: Game, move: Move) -> Game {
     }
   }
 
+  after(earlier, move)
+}
+
+// An order is charged by the move that fails it, and no other move adds to that or gives any back.
+pub fn an_order_is_charged_just_once(earlier: Game, move: Move, at: Size) -> Game {
+  spec before = earlier.market.orders.get(at)
+  spec later = result.market.orders.get(at)
+  claim if before is not none { later is not none }
+  claim if before is none and later is some(now) { now.cost() == 0 }
+  claim if before is some(was) and later is some(now) {
+    charged = now.cost() - was.cost()
+    if was.status == :open and now.status == :failed { 0 < charged <= 40 } else { charged == 0 }
+  }
+
+  after(earlier, move)
+}
+
+// On the same terms, bringing in more never costs more. This compares two orders, so it alone makes
+// no move.
+pub proof fn a_nearer_miss_costs_no_more(nearer: Order, further: Order) {
+  require nearer.terms == further.terms and further.status == :failed
+  claim if nearer.delivered >= further.delivered { nearer.cost() <= further.cost() }
+}
+
+// The terms that the promises are written in. The game has its own code for several of them, which
+// is kept apart so that one slip can't change both.
+
+fn after(earlier: Game, move: Move) -> Game {
   var game = copy earlier
   game.play(move)
   game
 }
 
-// An order is charged by the move that fails it, and no other move adds to that or gives any back.
-pub fn an_order_is_charged_just_once(earlier: Game, move: Move, at: Size) -> Bool {
-  claim result
-
-  var game = copy earlier
-  game.play(move)
-  now = game.market.orders.get(at) else return earlier.market.orders.get(at) is none
-  was = earlier.market.orders.get(at) else return now.cost() == 0
-  charged = now.cost() - was.cost()
-  if was.status == :open and now.status == :failed { 0 < charged <= 40 } else { charged == 0 }
+spec fn is_growing(game: Game, index: FieldIndex) -> Bool {
+  game.fields[index].planting is not none
 }
 
-// On the same terms, bringing in more never costs more.
-pub proof fn a_nearer_miss_costs_no_more(nearer: Order, further: Order) {
-  require nearer.terms == further.terms and further.status == :failed
-  claim if nearer.delivered >= further.delivered { nearer.cost() <= further.cost() }
+// The crop that's growing in a field, or else the last that was harvested or ruined there.
+spec fn latest_crop(game: Game, index: FieldIndex) -> Planting? {
+  field = game.fields[index]
+  if field.planting is not none { field.planting } else { field.seasons.last()?.grown }
+}
+
+spec fn latest_card(game: Game, index: FieldIndex) -> Card? {
+  latest_crop(game, index)?.drawn.last()
+}
+
+spec fn harvested_by(game: Game, move: Move) -> Planting? {
+  if move is :harvest(index) { game.fields[index].planting } else { none }
+}
+
+spec fn is_due(game: Game, order: Order) -> Bool {
+  game.market.orders.has(order) and order.status == :open and order.terms.last_year == game.year
+}
+
+spec fn would_fill(game: Game, index: FieldIndex, order: Order) -> Bool {
+  game.fields[index].planting is some(growing)
+    and growing.packet.crop == order.terms.crop
+    and growing.bushels() >= order.terms.size - order.delivered
 }
 
 spec fn may_lead(move: Move, from: Status, to: Status) -> Bool {
@@ -233,15 +268,3 @@ spec fn may_lead(move: Move, from: Status, to: Status) -> Bool {
     else => from == to
   }
 }
-
-fn harvested_by(game: Game, move: Move) -> Planting? {
-  if move is :harvest(index) { game.fields[index].planting } else { none }
-}
-
-fn would_fill(game: Game, index: FieldIndex, order: Order) -> Bool {
-  growing = game.fields[index].planting else return false
-  growing.packet.crop == order.terms.crop
-    and growing.bushels() >= order.terms.size - order.delivered
-}
-
-fn is_growing(game: Game, index: FieldIndex) -> Bool { game.fields[index].planting is not none }
