@@ -73,17 +73,15 @@ pub fn safe_draws_lose_no_order(earlier: Game, index: FieldIndex, order: Order) 
   var game = copy earlier
   draws = earlier.safe_draws()
   for at, move in draws {
+    // The harvest is enough all along, and its field's one draw is made as it was judged.
     invariant if was_enough { would_fill(game, index, order) }
     invariant every later in draws[at..] {
       later != :draw(index) or identical(game.fields[index], earlier.fields[index])
     }
 
-    spec before = game
     game.play(move)
     if move == :draw(index) {
       proof a_safe_draw_keeps_enough(earlier, game, index, order)
-    } else {
-      prove identical(game.fields[index], before.fields[index])
     }
   }
 
@@ -105,6 +103,8 @@ proof fn a_safe_draw_keeps_enough(earlier: Game, later: Game, index: FieldIndex,
   prove now.drawn == was.drawn + [card] and now.packet == was.packet and was.pile.has(card)
   prove now.tally() == was.tally() + was.packet.worth(card)
   prove order.needed() > 0
+
+  // Only a weed can lower the harvest, and one is drawn only if it can be spared.
   prove card != :weed or was.tally() - was.packet.crop.per_weed >= order.needed()
 }
 
