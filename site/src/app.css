@@ -32,29 +32,24 @@ main {
 
 .fields { display: grid; grid-template-columns: repeat(4, 1fr); gap: 12px }
 
-/* This leaves room for a third row of cards, so that planting seldom moves the packets. */
+/* tall desktop: Spring keeps room for a third row of cards, so planting seldom moves the packets.
+   A field is at most 309 pixels wide, which makes its picture 155 high unless layouts.css crops it.
+   The room underground was chosen by eye, and is within 6 pixels of a slot and a three-row deck. */
 @media (min-width: 1101px) and (min-height: 781px) {
-  [data-phase=planning] .fields { min-height: 412px }
+  [data-phase=planning] .fields {
+    --room-underground: 257px;
+    min-height: calc(var(--picture-height, 155px) + var(--room-underground));
+  }
 }
 
-@media (min-width: 1101px) and (min-height: 781px) and (max-height: 900px) {
-  [data-phase=planning]:has(:global(.orders)) .fields { min-height: 357px }
-}
-
+/* short: The gaps close up, to leave the height to the fields. */
 @media (max-height: 780px) {
   main { gap: 8px; padding-top: 6px }
 }
 
+/* two-row: The fields pair up, and spring's toast goes to the top, where it covers no packet. */
 @media (max-width: 900px) {
   main { gap: 10px; padding: 10px }
   .fields { grid-template-columns: 1fr 1fr; gap: 8px }
-}
-
-@media (max-width: 560px) {
-  main:has(:global(.orders)) { gap: 8px; padding-top: 6px }
-}
-
-/* At the foot of a narrow screen, a toast would cover the packets. */
-@media (max-width: 900px) {
   [data-phase=planning] .notes { --toasts-inset: 8px 10px auto auto }
 }

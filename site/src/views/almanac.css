@@ -34,6 +34,7 @@ figcaption {
 
 figcaption strong { font: bold 1.2rem var(--font-heading) }
 
+/* narrow: Two charts side by side would be too small to read. */
 @media (max-width: 800px) {
   .charts { grid-template-columns: 1fr }
 }

@@ -54,13 +54,14 @@ h3 {
 
 @keyframes arrive { from { opacity: 0; translate: 0 -16px } }
 
-/* On a short screen, a large deck's cards shrink, so that spring's packets stay in view. */
+/* short laptop: A deck of over 30 cards is drawn 13 across, and one of over 52 is drawn 16 across.
+   That keeps it to a few rows, so that spring's packets stay in view. */
 @media (min-width: 1101px) and (max-height: 780px) {
   :global([data-phase=planning]) .spread:has(> :nth-child(31)) { --cards-across: 13 }
   :global([data-phase=planning]) .spread:has(> :nth-child(53)) { --cards-across: 16 }
 }
 
-/* In spring a phone shows just a deck's counts. They keep three lines, so the slots stay put. */
+/* phone: Spring shows just a deck's counts. They keep three lines, so the slots stay put. */
 @media (max-width: 560px) {
   :global([data-phase=planning]) .spread { display: none }
   :global([data-phase=planning]) h3 { margin: 0; font-size: 0.65rem; letter-spacing: 0 }

@@ -18,6 +18,7 @@ text { fill: var(--muted-foreground); font-size: 10.5px; text-anchor: middle }
 .band { fill: var(--foreground); opacity: 0 }
 .year:hover .band, .year:focus-visible .band { opacity: 0.08 }
 
+/* phone: The whole chart shrinks with the screen, so its text starts larger. */
 @media (max-width: 560px) {
   text { font-size: 13px }
 }

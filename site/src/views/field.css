@@ -27,10 +27,12 @@ h2 { position: absolute; top: 8px; left: 12px; margin: 0; font-size: 1.15rem; co
 
 .underground { display: flex; flex: 1; flex-direction: column; gap: 10px; padding: 6px 12px 12px }
 
+/* short laptop: Smaller cards take fewer rows. */
 @media (min-width: 1101px) and (max-height: 780px) {
   .field { --cards-across: 10 }
 }
 
+/* phone: A field is half the screen wide, so it has fewer cards across and thinner margins. */
 @media (max-width: 560px) {
   .field { --cards-across: 7 }
   h2 { top: 4px; left: 8px; font-size: 0.95rem }

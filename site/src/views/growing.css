@@ -107,6 +107,7 @@ p { margin: 0 }
 @keyframes turn-up { from { transform: translateY(40px) rotateY(90deg) scale(1.6) } }
 @keyframes shudder { 20%, 60% { translate: -5px } 40%, 80% { translate: 5px } }
 
+/* phone: The words shrink to fit half the screen, and the controls keep room for a hint to wrap. */
 @media (max-width: 560px) {
   .controls { min-height: 122px; font-size: 0.85rem }
   .risk p { font-size: 0.92rem }

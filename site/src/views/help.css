@@ -42,6 +42,7 @@ h3 { margin: 0 0 4px; font-size: 1.2rem }
 dt { display: flex; gap: 3px }
 dd { margin: 4px 0 0; font-size: 0.85rem }
 
+/* touch phone: The list of keys is no use without a keyboard. */
 @media (hover: none) and (max-width: 560px) {
   .keys { display: none }
 }

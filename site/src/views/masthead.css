@@ -42,13 +42,14 @@ hgroup p { margin: 0; font-size: 0.8rem; color: var(--muted-foreground) }
 .barn { display: grid; min-width: 3rem; margin: 0; line-height: 1; text-align: center }
 .barn strong { font: bold 1.8rem/1 var(--font-heading) }
 
+/* compact: The years get a line of their own. */
 @media (max-width: 1100px) {
   header { column-gap: 8px }
   .years { flex-basis: 100%; order: 1 }
 }
 
+/* phone: The title, the score and the buttons shrink to share one line. */
 @media (max-width: 560px) {
-  :global(main:has(.orders)) header { row-gap: 4px; padding-bottom: 5px }
   h1 { font-size: 1.1rem }
   .barn strong { font-size: 1.3rem }
   .years li { height: 33px; font-size: 0.75rem }

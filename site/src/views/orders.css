@@ -67,7 +67,7 @@ i { position: absolute; inset: auto auto 0 0; height: 4px; background: #5d9a38 }
 @keyframes beckon { from { box-shadow: 0 0 var(--mark) } to { box-shadow: 0 0 0 9px transparent } }
 @keyframes settle { 50% { box-shadow: 0 0 0 5px var(--mark) } }
 
-/* The small print is a tap away, anywhere on the order but its button. */
+/* compact: The small print is a tap away, anywhere on the order but its button. */
 @media (max-width: 1100px) {
   .order > .terms { display: none }
   .more { position: static; display: flex; min-height: 0; margin-left: auto; padding: 0 }
@@ -75,6 +75,7 @@ i { position: absolute; inset: auto auto 0 0; height: 4px; background: #5d9a38 }
   .answer { position: relative; margin: 0 }
 }
 
+/* narrow: An order loses its picture and stacks its words, so that two still fit side by side. */
 @media (max-width: 800px) {
   .orders { gap: 4px }
   .order { gap: 3px; padding: 2px 3px 4px; font-size: 0.72rem; line-height: 1.2 }

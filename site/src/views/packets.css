@@ -92,16 +92,12 @@ small { color: #6f5d46; font-size: 0.75rem }
 .printed :global(.face) { width: 17px; height: 22px; margin: -2px 0 -2px 6px }
 .change { display: block }
 
-@media (min-width: 1101px) and (max-height: 900px) {
-  :global(main:has(.orders)) .flap { padding-block: 3px }
-  :global(main:has(.orders)) .flap .portrait { width: 42px; height: 42px }
-}
-
+/* compact: The packets close up, to stay whole for as long as they can. */
 @media (max-width: 1100px) {
   .tray { gap: 8px; padding: 14px 4px 8px }
 }
 
-/* With the fields in two rows, the packets stay in reach below them. */
+/* pinned: The packets stay in reach below the fields. */
 @media (max-width: 900px) and (min-height: 600px) {
   .tray {
     position: sticky;
@@ -113,8 +109,7 @@ small { color: #6f5d46; font-size: 0.75rem }
   }
 }
 
-/* Where five whole packets don't fit, there are just their flaps, and the held packet's small print
-   unfolds above them. That's below 1024 pixels, or up to 1264 if the browser's text is large. */
+/* short packets: There are just the flaps, and the held packet's small print unfolds above them. */
 @media (max-width: 1023px), (max-width: 63.95em) and (max-width: 1263px) {
   .tray {
     --between: 5px;
@@ -169,7 +164,7 @@ small { color: #6f5d46; font-size: 0.75rem }
   .printed small { width: 2.1rem; font-size: 0.7rem }
 }
 
-/* Large text leaves a phone room for only one column of small print. */
+/* large-text phone: The small print has room for only one column, so it needs more height. */
 @media (max-width: 21em) {
   .tray { --print-room: calc(3.75rem + 54px) }
   .small-print { grid-template-columns: auto }

@@ -27,6 +27,7 @@ small { font-size: 0.8rem }
 .repeat { padding: 0 4px; border-radius: 4px; background: #a82a17; color: #fff }
 .remove { grid-area: 1 / 2 / 3; align-self: center }
 
+/* phone: A slot keeps room for its forecast to wrap, so that holding a packet moves nothing. */
 @media (max-width: 560px) {
   .slot { min-height: 68px; padding: 2px 5px; font-size: 0.82rem; line-height: 1.2 }
   small { font-size: 0.75rem }

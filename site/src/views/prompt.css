@@ -25,13 +25,14 @@ strong { font: bold 1.3rem/1.25 var(--font-heading) }
 
 button { min-width: 11.5rem; min-height: 44px; font-size: 1rem }
 
+/* two-row: Next year's seed gets a line of its own, at the top. */
 @media (max-width: 900px) {
-  .prompt { row-gap: 12px }
+  .prompt { --seed-size: 30px; row-gap: 12px }
   .coming { flex-basis: 100%; order: -1 }
-  .coming svg { width: 30px }
+  .coming svg { width: var(--seed-size) }
 }
 
-/* With the fields in two rows, the button stays in reach, and next year's seed scrolls away. */
+/* pinned: The button and the orders stay in reach above the fields. */
 @media (max-width: 900px) and (min-height: 600px) {
   .prompt {
     position: sticky;
@@ -42,12 +43,13 @@ button { min-width: 11.5rem; min-height: 44px; font-size: 1rem }
     background: var(--background);
   }
 
-  .prompt:has(.coming) { top: -38px }
+  /* Next year's seed scrolls away, and so do the 8 pixels that a phone has below it. */
+  .prompt:has(.coming) { top: calc(-1 * (var(--seed-size) + 8px)) }
 }
 
+/* phone: The button narrows, to leave the advice room beside it. */
 @media (max-width: 560px) {
   .prompt { gap: 8px }
-  .prompt :global(.orders) { margin-top: -4px }
   strong { font-size: 1.1rem }
 
   /* The fields would jump as the advice changed, if it didn't keep room for three lines. */

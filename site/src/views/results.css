@@ -40,6 +40,7 @@ i {
 
 @keyframes fill { from { scale: 0 1 } }
 
+/* two-row: The ranking goes below the verdict. */
 @media (max-width: 900px) {
   .results { grid-template-columns: 1fr; padding: 16px }
   small { display: block }

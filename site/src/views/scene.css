@@ -1,4 +1,5 @@
-svg { display: block; width: 100% }
+/* layouts.css sets the height, where the picture has to make room for the orders. */
+svg { display: block; width: 100%; height: var(--picture-height, auto) }
 
 .plant { transition: scale 0.5s cubic-bezier(0.3, 1.8, 0.5, 1) }
 .withered { filter: sepia(1) saturate(0.7) brightness(0.65) }
@@ -18,13 +19,7 @@ svg { display: block; width: 100% }
 @keyframes creep { from { opacity: 0; translate: 60px } }
 @keyframes drop { from { opacity: 0; translate: 0 -40px } }
 
-/* The orders take their room from the picture, where spring would otherwise not fit. */
-@media (min-width: 1101px) and (max-height: 900px) {
-  :global([data-phase=planning]:has(.orders)) svg { height: 100px }
-}
-
-/* In spring a phone crops the picture, to leave room for the packets. */
+/* phone: Spring crops the picture, to leave room for the packets. */
 @media (max-width: 560px) {
-  :global([data-phase=planning]) svg { height: 46px }
-  :global([data-phase=planning]:has(.orders)) svg { height: 28px }
+  :global([data-phase=planning]) svg { height: var(--picture-height, 46px) }
 }
