@@ -5,7 +5,7 @@ import ../art/plants { PlantArt }
 import ../rules/orders { Order, Terms, max_penalty, pay, penalty_per_bushel }
 import ../session
 import ../words
-import ./toggle { ToggleButton }
+import ./buttons { ToggleButton }
 
 pub view OrderBoard() {
   live current = session.game.market.current_in(session.game.year)

@@ -6,8 +6,8 @@ import ../rules/odds
 import ../rules/planting { Packet, Planting }
 import ../session
 import ../words
+import ./buttons { ToggleButton }
 import ./cards { Changes, Spread }
-import ./toggle { ToggleButton }
 
 pub view PlanningField(index: FieldIndex, field: Field) {
   <Slot index={index} field={field}/>

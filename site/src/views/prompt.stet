@@ -3,6 +3,7 @@ import ../art/plants { PlantArt }
 import ../rules/calendar { Offer, year_count }
 import ../session
 import ../words
+import ./buttons { FreshButton }
 import ./orders { OrderBoard }
 import ./tips
 
@@ -19,26 +20,21 @@ live step = match session.game.phase {
 }
 
 pub view Prompt() {
-  var has_focus = false
-
   <div class="prompt">
     <p role="status">
       <strong>"{@step.season}, year {session.game.year + 1}"</strong>
       <span class="advice">{@step.advice}</span>
     </p>
     if session.game.next_offer() is some(offer) { <ComingSeed offer={offer}/> }
-    // The key makes Sow a button of its own, so the page drops the rest of a double click on it.
-    <button
-      key={session.game.phase == :planning}
+    // Sow has a turn of its own, so that a double click on it doesn't start the safe draws too.
+    <FreshButton
+      turn={if session.game.phase == :planning { 0 } else { 1 }}
       class="primary"
       disabled={not session.can_advance}
-      autofocus={@has_focus}
-      on.focus={@has_focus = true}
-      on.blur={@has_focus = false}
       on.click={session.advance()}
     >
       {@step.button}
-    </button>
+    </FreshButton>
     <OrderBoard/>
   </div>
 }
