@@ -29,6 +29,7 @@ view Page() {
     data-phase={session.game.phase}
     on.keydown={keys.press(event)}
     on.pointerdown={tips.note_press(event)}
+    on.mouseup={tips.show_if_tapped(event)}
   >
     <Masthead/>
     if session.game.phase == :over {

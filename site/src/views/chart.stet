@@ -5,7 +5,6 @@ import ../rules/calendar { FieldIndex, year_count }
 import ../rules/field { Field, Season }
 import ../rules/soil { Soil, card_kinds }
 import ../words
-import ./tips
 
 const yield_floor = 92.0
 const yield_height = 72.0
@@ -91,7 +90,6 @@ view Yield(id: HtmlName, year: Int, season: Season, scale: Scale) {
     tabindex="0"
     aria-label={@description}
     data-tip={@description}
-    on.mouseup={tips.show_if_tapped(id)}
   >
     <rect class="band" x="-16" y="4" width="32" height={soil_floor + 15.0} rx="4"/>
     <rect

@@ -5,7 +5,6 @@ import ../session
 import ../words
 import ./buttons { FreshButton }
 import ./orders { OrderBoard }
-import ./tips
 
 data Step { season: Text, advice: Text, button: Text }
 
@@ -53,7 +52,6 @@ view ComingSeed(offer: Offer) {
         aria-label={name}
         data-tip={name}
         data-tone={packet.crop}
-        on.mouseup={tips.show_if_tapped("coming-{index}")}
       >
         <PlantArt crop={packet.crop}/>
         if packet.is_favored { <circle class="sun" cx="40" cy="0" r="7"/> }

@@ -1,4 +1,6 @@
-// Stet's tooltips need a pointer that rests, or a keyboard. This shows the same words for a tap.
+// Stet's tooltips need a pointer that rests, or a keyboard. This shows the same words for a tap
+// on any picture that has `role="img"`, a `data-tip` and an id for the tip to be placed beside.
+import browser
 import page
 import widgets/floating
 
@@ -11,12 +13,16 @@ var is_tap = false
 // A mouse event doesn't say what made it, so this notes the press that leads to one.
 pub fn note_press(event: PointerEvent) { @is_tap = event.touch or event.pen }
 
-// Anything that has a `data-tip` calls this `on.mouseup`. A tap ends with a mousedown and a
-// mouseup, and the mousedown would hide a tip that came sooner.
-pub fn show_if_tapped(id: Str) {
-  if not @is_tap { return }
-  selector = page.id_selector(id)
-  @shown = Window.find(selector, "data-tip").first().map(((words, _)) => Tip { selector, words })
+// The page calls this at every mouseup. A tap ends with a mousedown and a mouseup, and the
+// mousedown would hide a tip that came sooner.
+pub fn show_if_tapped(event: PointerEvent) {
+  if @is_tap and tip_under(event) is some(tip) { @shown = tip }
+}
+
+fn tip_under(event: PointerEvent) -> Tip? {
+  target = try browser.event_of(event.handle)?.target?.as<browser.Element>()
+  picture = try target.closest("[role=img][data-tip][id]")
+  Tip { selector: page.id_selector(picture.id), words: try picture.get_attribute("data-tip") }
 }
 
 pub view TappedTip() {
