@@ -25,13 +25,7 @@
 .filled { --mark: #35601f; background: #dff0c8; animation: settle 0.9s 2 }
 .failed { --mark: #6b2417; background: #ffd9d0; animation: settle 0.9s 2 }
 
-.order > svg {
-  flex: none;
-  width: 40px;
-  border-radius: 50%;
-  background: var(--cream);
-  box-shadow: inset 0 0 0 2px var(--tone);
-}
+.order > :global(.portrait) { flex: none; width: 40px }
 
 p { margin: 0 }
 
@@ -79,7 +73,7 @@ i { position: absolute; inset: auto auto 0 0; height: 4px; background: #5d9a38 }
 @media (max-width: 800px) {
   .orders { gap: 4px }
   .order { gap: 3px; padding: 2px 3px 4px; font-size: 0.72rem; line-height: 1.2 }
-  .order > svg { display: none }
+  .order > :global(.portrait) { display: none }
   .gist { display: flex; flex: 1; flex-direction: column; align-items: start; min-width: 0 }
   .gist strong { font-size: 0.8rem; white-space: normal }
   .more { align-self: end; width: 1rem; margin-left: calc(-1rem - 3px) }

@@ -1,11 +1,11 @@
 // The orders that are posted or open, and those that were filled or failed this year.
 import icons { Icon }
 import widgets/menus
-import ../art/plants { PlantArt }
 import ../rules/orders { Order, Terms, max_penalty, pay, penalty_per_bushel }
 import ../session
 import ../words
 import ./buttons { ToggleButton }
+import ./portrait { Portrait }
 
 pub view OrderBoard() {
   live current = session.game.market.current_in(session.game.year)
@@ -30,7 +30,7 @@ view OrderCard(order: Order) {
     class.failed={order.status == :failed}
     data-tone={order.terms.crop}
   >
-    <svg viewBox="-8 -6 56 56" aria-hidden="true"><PlantArt crop={order.terms.crop}/></svg>
+    <Portrait crop={order.terms.crop} is_ringed aria-hidden="true"/>
     <p class="gist" role="status">
       <b class="news">{news(order, @is_due)}</b> " "
       <strong>{@title}</strong> " "

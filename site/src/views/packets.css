@@ -59,9 +59,9 @@
   background: var(--tone);
 }
 
-.portrait { flex: none; width: 54px; height: 54px; border-radius: 50%; background: var(--cream) }
+.flap :global(.portrait) { flex: none; width: 54px; height: 54px }
 
-.portrait.carried {
+.carried {
   position: fixed;
   z-index: 5;
   width: 72px;
@@ -126,7 +126,7 @@ small { color: #6f5d46; font-size: 0.75rem }
   .packet { padding: 0; border-radius: 6px; font-size: 0.75rem; line-height: 1.25 }
   .packet:hover, .packet[aria-pressed=true] { translate: none }
   .flap { flex: 1; flex-direction: column; gap: 2px; padding: 3px 0; border: 0; border-radius: 6px }
-  .portrait { width: 34px; height: 34px }
+  .flap :global(.portrait) { width: 34px; height: 34px }
   .title { text-align: center }
   .title strong { font-size: min(0.82rem, 3.4vw) }
   .title small { font-size: min(0.62rem, 3.4vw) }

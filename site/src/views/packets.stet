@@ -1,13 +1,13 @@
 // The year's seed packets, each printed with all that its crop does.
 import browser
 import extra/sortable/dragging
-import ../art/plants { PlantArt }
 import ../rules/calendar { FieldIndex, PacketIndex, field_count }
 import ../rules/crops { Card, Stage }
 import ../rules/planting { Packet }
 import ../session
 import ../words
 import ./cards { CardFace }
+import ./portrait { Portrait }
 
 pub view SeedTray() {
   var was_dragged = false
@@ -53,16 +53,13 @@ pub view SeedTray() {
     }
   </section>
   if @drag.is_lifted and session.held_packet is some(packet) {
-    <svg
-      class="portrait carried"
-      viewBox="-8 -6 56 56"
+    <Portrait
+      crop={packet.crop}
+      class="carried"
       aria-hidden="true"
-      data-tone={packet.crop}
       style.left="{@drag.pointer.x}px"
       style.top="{@drag.pointer.y}px"
-    >
-      <PlantArt crop={packet.crop}/>
-    </svg>
+    />
   }
 }
 
@@ -88,9 +85,7 @@ view SeedPacket(index: PacketIndex, packet: Packet, ...button) {
     ...
   >
     <span class="flap">
-      <svg class="portrait" viewBox="-8 -6 56 56" aria-hidden="true">
-        <PlantArt crop={packet.crop}/>
-      </svg>
+      <Portrait crop={packet.crop} aria-hidden="true"/>
       <span class="title">
         <strong>{words.crop_name(packet.crop)}</strong>
         if packet.is_favored { <small>"☀ Good year"</small> }

@@ -6,14 +6,7 @@ strong { font: bold 1.3rem/1.25 var(--font-heading) }
 
 .coming { display: flex; align-items: center; gap: 5px; color: var(--muted-foreground) }
 .coming small { margin-right: 4px }
-
-.coming svg {
-  width: 40px;
-  overflow: visible;
-  border-radius: 50%;
-  background: var(--cream);
-  box-shadow: inset 0 0 0 2px var(--tone);
-}
+.coming :global(.portrait) { width: 40px; overflow: visible }
 
 .sun {
   fill: #ffc61a;
@@ -29,7 +22,7 @@ button { min-width: 11.5rem; min-height: 44px; font-size: 1rem }
 @media (max-width: 900px) {
   .prompt { --seed-size: 30px; row-gap: 12px }
   .coming { flex-basis: 100%; order: -1 }
-  .coming svg { width: var(--seed-size) }
+  .coming :global(.portrait) { width: var(--seed-size) }
 }
 
 /* pinned: The button and the orders stay in reach above the fields. */

@@ -1,10 +1,10 @@
 // Says what to do now, and has the button that moves the year on.
-import ../art/plants { PlantArt }
 import ../rules/calendar { Offer, year_count }
 import ../session
 import ../words
 import ./buttons { FreshButton }
 import ./orders { OrderBoard }
+import ./portrait { Portrait }
 
 data Step { season: Text, advice: Text, button: Text }
 
@@ -44,18 +44,18 @@ view ComingSeed(offer: Offer) {
     <small>"Next year's seed"</small>
     for index, packet in offer.packets key index {
       name = words.crop_name(packet.crop) + if packet.is_favored { ", in a good year" } else { "" }
-      <svg
+      <Portrait
+        crop={packet.crop}
+        is_ringed
         id="coming-{index}"
         viewBox="-7 -6 54 54"
         role="img"
         tabindex="0"
         aria-label={name}
         data-tip={name}
-        data-tone={packet.crop}
       >
-        <PlantArt crop={packet.crop}/>
         if packet.is_favored { <circle class="sun" cx="40" cy="0" r="7"/> }
-      </svg>
+      </Portrait>
     }
   </div>
 }
