@@ -6,8 +6,9 @@ import ../rules/soil { card_kinds }
 import ../words
 import ./cards { CardFace }
 import ./chart { FieldChart, Scale }
+import ./farmers { Farmer }
 import ./ledger { Ledger }
-import ./order_book { Farmer, OrderBook }
+import ./order_book { OrderBook }
 
 table Leaf | title: Str {
   charts   | "Charts"

@@ -1,11 +1,9 @@
 // The orders that have been posted, and what became of each.
 import fields { Fields }
 import extra/data_table { column }
-import ../rules/game { Game }
 import ../rules/orders { Order, Status }
 import ../words
-
-pub data Farmer { name: Text, game: Game }
+import ./farmers { Farmer }
 
 data Row { index: Int, order: Text }
 pub Row is Fields

@@ -1,4 +1,5 @@
 import test_tabs { css }
+import ../rules/neighbors { Neighbor }
 import ../testing/move_lists { moves_of, plain_moves }
 import ../testing/opening { open_as, open_farm }
 import ../testing/reading { score, table_rows }

@@ -20,10 +20,10 @@ pub view Scene(index: FieldIndex, field: Field) {
         <Rows crop={packet.crop} nutrients={0}/>
       }
     } else if field.planting is some(planting) {
-      <Standing planting={planting}/>
+      <CropInField planting={planting}/>
     } else if field.seasons.last() is some(season) {
       if season.grown.is_ruined() {
-        <Standing planting={season.grown}/>
+        <CropInField planting={season.grown}/>
       } else {
         <Sacks grown={season.grown}/>
       }
@@ -31,7 +31,7 @@ pub view Scene(index: FieldIndex, field: Field) {
   </svg>
 }
 
-view Standing(planting: Planting) {
+view CropInField(planting: Planting) {
   <g class.withered={planting.is_ruined()}>
     <Rows crop={planting.packet.crop} nutrients={copies(planting.drawn, :nutrient)}/>
   </g>

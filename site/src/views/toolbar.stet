@@ -3,8 +3,8 @@ import icons { Icon }
 import widgets/dialog
 import ../session
 import ./almanac { Almanac }
+import ./farmers { Farmer }
 import ./help { Help }
-import ./order_book { Farmer }
 
 type Book = rules | almanac
 
@@ -35,7 +35,7 @@ pub view Toolbar() {
   if @open_book == :rules { <BookDialog title="How to play"><Help/></BookDialog> }
   if @open_book == :almanac {
     <BookDialog title="The almanac">
-      <Almanac game={session.game} farmers={[Farmer { name: "You", game: copy session.game }]}/>
+      <Almanac game={session.game} farmers={[Farmer.player(session.game)]}/>
     </BookDialog>
   }
 }
