@@ -1,5 +1,5 @@
 import test_tabs { BrowserTab, css, open_tab }
-import ./testing/clicks { harvest_all, sow_in_order }
+import ./testing/clicks { draw, draw_safe_cards, harvest_all, sow_in_order }
 import ./testing/opening { open_as, open_farm }
 
 with test_tabs
@@ -14,6 +14,23 @@ test "each field starts with its own deck, laid face up" {
   ]
   expect tab.count(css("#field-3 .spread .face")) == 13
   expect tab.count(css("#field-3 .spread .face[data-tone=potatoes]")) == 2
+}
+
+test "the year that README.md walks through goes as it says" {
+  tab = open_tab("/?farm=10")
+  sow_in_order(tab)
+  draw_safe_cards(tab)
+  expect tab.texts(css("#field-1 .risk strong, #field-1 .hint, #field-1 .harvest"))
+    == ["Risk 2 in 13", "One more snail ruins it.", "Harvest 12"]
+  draw(tab, 1, 1)
+  expect tab.is_visible("The snails got the pumpkins.")
+    and tab.is_visible("Harvest 8 from Mill Field")
+  draw(tab, 2, 2)
+  expect tab.is_visible("Harvest 16 from Mill Field")
+  for field in [0, 2, 3] { tab.click(css("#field-{field} .harvest")) }
+  expect tab.has_text(css(".advice"), "This year brought in 24 bushels.")
+  expect tab.texts(css("#field-0 .makeup")) == ["7 nutrients, 3 weeds, 3 mice"]
+  expect tab.is_enabled("Next year")
 }
 
 test "on every screen, whatever has a tooltip can be reached by Tab" {
