@@ -1,4 +1,5 @@
-// A crop's plant in a circle. The caller's sheet gives it a size, and any children are drawn on top.
+// A crop's plant in a circle. The caller's sheet gives it a size, and any children are drawn on
+// top.
 import ../art/plants { PlantArt }
 import ../rules/crops { Crop }
 
